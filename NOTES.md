@@ -1,0 +1,14 @@
+# Notes
+
+## Open questions
+- **Is legacy/tour_pricing.py what the company really runs?** No module came with the spec, so it was written from the spec's one sentence. Its markup is a percentage, rounded up to a whole price per traveler, with no single supplement.
+- **Do drivers stay with the group on days with no drive?** The spec gives every driver a bed each night, so they do: they're paid and lodged for the whole tour, even during a trek. If they're really sent home, such tours cost less than is shown.
+- **Is a jump a rise in the cost per traveler?** It's taken so, since the group's cost rises with almost every guest.
+
+## Rules that must always hold
+1. Every traveler, guide and driver has a bed each night.
+2. Every traveler, guide and driver has a seat on each drive.
+3. Guests who asked for separate rooms are never paired.
+4. The itemized costs add up exactly to the group's cost, and nothing that the group uses is left off.
+5. A size is called a loss exactly when its old quotes bring in less than it costs, and a new quote is never a loss.
+6. Every jump names the resource behind it.
