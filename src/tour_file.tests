@@ -1,0 +1,62 @@
+import ./samples { druk_path, druk_path_json }
+
+test "each day gets its own drive, animals, lodging and fees" {
+  days = druk_path().days
+  expect days.map(day => day.has_drive) == [true, true, false, false, true, true, true]
+  expect days.map(day => day.pack_animals is not none)
+    == [false, true, true, true, true, false, false]
+  expect days[6].lodging is none
+
+  camp = days[1].lodging else panic("day 2 ends at camp")
+  expect camp.fees.map(fee => "{fee.name} {fee.amount}")
+    == ["development fee 100.00", "campsite fee 12.00"]
+}
+
+fn refusal(source: [u8]) -> Text {
+  _ = parse(source) catch e { return e.reason }
+  "accepted"
+}
+
+fn refusal_after(before: Str, after: Str) -> Text { refusal(druk_path_json.replace(before, after)) }
+
+fn refusal_of_days(days: Str) -> Text {
+  start = `{"name": "Walk", "nightly_fees": [], "guides": {"guests_each": 1, "per_day": 1},`
+  terms = `"old_pricing": {"standard_size": 1, "standard_cost": 1, "markup_percent": 0},`
+  refusal("{start} {terms} \"days\": [{days}]}")
+}
+
+test "a day can't need what the tour doesn't have" {
+  expect refusal_of_days(`{"title": "a"}`) == "accepted"
+  expect refusal_of_days("") == "the tour has no days"
+  expect refusal_of_days(`{"title": "a", "drive": true}`) == "the tour has a drive, but no vehicles"
+  expect refusal_of_days(`{"title": "a", "trek": true}`)
+    == "day 1 has a trek, but the tour has no pack_animals"
+  expect refusal_of_days(`{"title": "a", "night": "inn"}`) == `day 1: no lodging is named "inn"`
+  expect refusal_of_days(`{"title": "a"}, {"title": "b"}`)
+    == "day 1 needs a night, since it isn't the last day"
+}
+
+test "a name can't be used twice" {
+  expect refusal_after("SUV", "minibus") == `two vehicles are named "minibus"`
+  expect refusal_after("Thimphu hotel", "camp") == `two lodgings are named "camp"`
+  expect refusal_after("campsite", "development") == `two fees at camp are named "development fee"`
+}
+
+test "a bad value is refused with its place" {
+  expect refusal_after(`"seats": 4`, `"seats": 1`)
+    == `"vehicles[1].seats": must be at least 2, since the driver takes one`
+  expect refusal_after(`"twin": 90`, each(`"twin": -90`, `"twin": 90.005`))
+    .starts_with(`"lodgings[0].twin"`)
+  expect refusal_after(`"carries_kg": 50`, `"carries_kg": 0`)
+    .starts_with(`"pack_animals.carries_kg"`)
+  expect refusal_after(`"drive"`, `"drives"`)
+    == `"days[0]": line 20: drives isn't allowed here. Did you mean drive?`
+  expect refusal_after("SUV", each(" ", `\u001b[2J`)).starts_with(`"vehicles[1].name"`)
+}
+
+test "a damaged file never causes a panic" (position: u16, new_byte: u8?) {
+  var source = copy druk_path_json
+  index = Int(position) % source.size
+  if new_byte is some(byte) { source[index] = byte } else { source.truncate(index) }
+  expect not refusal(source).is_empty()
+}
