@@ -5,3 +5,20 @@ pub type Price = Money where it >= 0
 
 // A total doesn't fit in 64 bits. The tour file's numbers have no upper limits of their own.
 pub data Overflow {}
+
+pub fn plus(a: Price, b: Price) -> Price {
+  claim if succeeds { result == a + b }
+
+  a.checked_add(b) else fail Overflow {}
+}
+
+pub fn times(price: Price, quantity: Size) -> Price {
+  claim if succeeds { result == price * quantity }
+
+  Money.units(price.units.checked_mul(quantity) else fail Overflow {})
+}
+
+expect plus(0.1, 0.2) == 0.3
+expect plus(90_000_000_000_000_000, 90_000_000_000_000_000) fails Overflow {}
+expect times(19.99, 3) == 59.97
+expect times(90_000_000_000_000_000, 2) fails Overflow {}

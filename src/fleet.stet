@@ -1,0 +1,128 @@
+// Chooses the cheapest mix of vehicles that has room for a number of passengers.
+import ./money { Price, plus, times }
+import ./old_pricing { Count }
+import ./tour { Tour, Vehicle }
+
+// A vehicle, with the cost of its hire and its driver's wages for the whole tour.
+data Offer { vehicle: Vehicle, cost: Price }
+
+// The best fleet for some number of passengers: one offer, and the best fleet for those it leaves.
+data Choice { cost: Price, vehicles: Size, offer_index: Size }
+
+pub fn passenger_seats(vehicle: Vehicle) -> Count { vehicle.seats - 1 }
+
+// The same vehicles and drivers stay with the group for the whole tour. The largest come first.
+pub fn hire_fleet(tour: Tour, passengers: Size) -> List<Vehicle> {
+  claim if succeeds and tour.days.any(day => day.has_drive) {
+    result.sum(vehicle => passenger_seats(vehicle)) >= passengers
+  }
+
+  claim if succeeds {
+    every vehicle in result { tour.vehicles.has(vehicle) }
+  }
+
+  drives = tour.days.count(day => day.has_drive)
+  if drives == 0 { return [] }
+
+  var offers = List<Offer>()
+  for vehicle in tour.vehicles {
+    cost = plus(times(vehicle.per_drive, drives), times(vehicle.driver_per_day, tour.days.size))
+    offers.push(Offer { vehicle, cost })
+  }
+
+  cheapest_mix(offers, passengers).map(offer => offer.vehicle).sorted_by(vehicle => -vehicle.seats)
+}
+
+spec fn room_in(mix: [Offer]) -> Int { mix.sum(offer => passenger_seats(offer.vehicle)) }
+spec fn cents_of(mix: [Offer]) -> Int { mix.sum(offer => offer.cost.units) }
+
+spec fn can_carry(mix: [Offer], offers: [Offer], passengers: Int) -> Bool {
+  room_in(mix) >= passengers and every offer in mix { offers.has(offer) }
+}
+
+fn Offer.leaves(self, passengers: Size) -> Size { max(passengers - passenger_seats(@vehicle), 0) }
+
+fn cheapest_mix(offers: [Offer], passengers: Size) -> List<Offer> {
+  require not offers.is_empty()
+  claim if succeeds { can_carry(result, offers, passengers) }
+  claim if succeeds {
+    every other: List<Offer> {
+      if can_carry(other, offers, passengers) { cents_of(result) <= cents_of(other) }
+    }
+  }
+
+  var best: List<Choice> = [Choice { cost: 0, vehicles: 0, offer_index: 0 }]
+  while best.size <= passengers {
+    invariant is_solved(best, offers)
+
+    best.push(next_choice(best, offers))
+  }
+
+  var mix = List<Offer>(), left = passengers
+  while left > 0 {
+    invariant can_carry(mix, offers, passengers - left)
+    invariant cents_of(mix) + best[left].cost.units == best[passengers].cost.units
+
+    offer = offers[best[left].offer_index]
+    mix.push(offer)
+    left = offer.leaves(left)
+  }
+
+  prove every other: List<Offer> {
+    if can_carry(other, offers, passengers) { best[passengers].cost.units <= cents_of(other) }
+  } by {
+    no_mix_is_cheaper(best, offers, other, passengers)
+  }
+
+  mix
+}
+
+// Given the best fleet for each smaller number, returns the one for `best.size` passengers. A tie
+// goes to fewer vehicles, since each driver needs a bed.
+fn next_choice(best: [Choice], offers: [Offer]) -> Choice {
+  require not best.is_empty() and not offers.is_empty()
+  claim if succeeds { is_best(result, best.size, best, offers) }
+
+  var choices = List<Choice>()
+  for offer_index, offer in offers {
+    invariant choices.size == offer_index
+    invariant every index, choice in choices {
+      choice.offer_index == index
+        and choice.cost.units == cents_with(offers[index], best.size, best)
+    }
+
+    rest = best[offer.leaves(best.size)]
+    choices.push(Choice {
+      cost: plus(offer.cost, rest.cost),
+      vehicles: rest.vehicles + 1,
+      offer_index,
+    })
+  }
+
+  choices.min_by(choice => (choice.cost, choice.vehicles)) else panic("there's an offer")
+}
+
+spec fn cents_with(offer: Offer, passengers: Size, best: [Choice]) -> Int {
+  offer.cost.units + best[offer.leaves(passengers)].cost.units
+}
+
+spec fn is_best(choice: Choice, passengers: Size, best: [Choice], offers: [Offer]) -> Bool {
+  choice.offer_index < offers.size
+    and choice.cost.units == cents_with(offers[choice.offer_index], passengers, best)
+    and every offer in offers { choice.cost.units <= cents_with(offer, passengers, best) }
+}
+
+spec fn is_solved(best: [Choice], offers: [Offer]) -> Bool {
+  best.size >= 1
+    and best[0].cost == 0
+    and every passengers in 1..best.size { is_best(best[passengers], passengers, best, offers) }
+}
+
+proof fn no_mix_is_cheaper(best: [Choice], offers: [Offer], mix: [Offer], passengers: Size) {
+  require is_solved(best, offers) and passengers < best.size
+  claim if can_carry(mix, offers, passengers) { best[passengers].cost.units <= cents_of(mix) }
+
+  if mix.last() is some(last) {
+    no_mix_is_cheaper(best, offers, mix[..mix.size - 1], last.leaves(passengers))
+  }
+}

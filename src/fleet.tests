@@ -1,0 +1,36 @@
+import ./samples { druk_path }
+
+fn names(tour: Tour, passengers: Size) -> Text {
+  hire_fleet(tour, passengers).map(vehicle => Text(vehicle.name)).join(" ")
+}
+
+test "the driver takes one of the seats" {
+  tour = druk_path()
+  expect names(tour, 3) == "SUV"
+  expect names(tour, each(4, 7)) == "minibus"
+  expect names(tour, each(8, 10)) == "minibus SUV"
+  expect names(tour, 11) == "minibus minibus"
+}
+
+fn with_van_at(per_drive: Price, driver_per_day: Price) -> Tour {
+  car = Vehicle { name: "car", seats: 4, per_drive: 50, driver_per_day }
+  van = Vehicle { name: "van", seats: 7, per_drive, driver_per_day }
+  Tour { ..druk_path(), vehicles: [car, van] }
+}
+
+test "two small vehicles are hired if they cost less than a large one" {
+  expect names(with_van_at(101, 0), 6) == "car car"
+}
+
+test "a second driver's wages count for every day, and the hire only for the drives" {
+  // With 5 drives in 7 days, two cars cost 640, and the van 635 and then 645.
+  expect names(with_van_at(113, 10), 6) == "van"
+  expect names(with_van_at(115, 10), 6) == "car car"
+}
+
+test "a tie goes to fewer vehicles" { expect names(with_van_at(100, 0), 6) == "van" }
+
+test "a tour with no drive hires nothing" {
+  tour = druk_path()
+  expect names(Tour { ..tour, days: tour.days[2..4] }, 6) == ""
+}
