@@ -1,0 +1,66 @@
+// Works through a tour's days for one party: its staff, seats, beds and pack animals.
+import ./fleet { hire_fleet }
+import ./money { Overflow }
+import ./people { Group, Party }
+import ./rooms { Room, assign_rooms, everyone_has_a_bed, separate_guests_sleep_alone }
+import ./seats { Car, assign_seats, everyone_has_a_seat }
+import ./tour { Day, PackAnimals, Tour }
+
+pub data DayPlan { day: Day, cars: List<Car>, animals: Size, rooms: List<Room> }
+
+pub type Plan { pub readonly group: Group, pub readonly days: List<DayPlan> }
+  claim every planned in @days { planned.provides_for(@group) }
+  claim every index in 0..@days.size - 1 { @days[index].day.lodging is not none }
+
+spec fn DayPlan.provides_for(self, group: Group) -> Bool {
+  has_seats = if @day.has_drive { everyone_has_a_seat(group, @cars) } else { @cars.is_empty() }
+  has_beds = match @day.lodging {
+    some(lodging) => everyone_has_a_bed(group, @rooms, lodging.staff_beds)
+    none => @rooms.is_empty()
+  }
+
+  has_seats and has_beds and separate_guests_sleep_alone(group.party, @rooms)
+}
+
+pub fn Plan.new(tour: Tour, party: Party) -> Plan {
+  claim if succeeds { result.group.party == party }
+  claim if succeeds { result.days.map(planned => planned.day) == tour.days }
+
+  guides = party.guests.ceil_div(tour.guides.guests_each)
+  passengers = Size.of(i128(party.guests) + guides) else fail Overflow {}
+  fleet = hire_fleet(tour, passengers)
+  group = Group { party, guides, drivers: fleet.size }
+
+  var days = List<DayPlan>()
+  for day in tour.days {
+    days.push(DayPlan {
+      day,
+      cars: if day.has_drive { assign_seats(group, fleet) } else { [] },
+      // The drivers don't walk, so the animals carry nothing of theirs.
+      animals: if day.pack_animals is some(animals) {
+        animals_needed(animals, passengers)
+      } else {
+        0
+      },
+      rooms: if day.lodging is some(lodging) {
+        assign_rooms(group, lodging.staff_beds)
+      } else {
+        []
+      },
+    })
+  }
+
+  Plan { group, days }
+}
+
+fn animals_needed(animals: PackAnimals, walkers: Size) -> Size {
+  // They can carry the whole load, and one fewer couldn't.
+  claim if succeeds {
+    load_kg = animals.camp_kg + animals.kg_per_person * walkers
+    (result - 1) * animals.carries_kg < load_kg <= result * animals.carries_kg
+  }
+
+  baggage_kg = animals.kg_per_person.checked_mul(walkers) else fail Overflow {}
+  total_kg = baggage_kg.checked_add(animals.camp_kg) else fail Overflow {}
+  Size.of(total_kg.ceil_div(animals.carries_kg)) else fail Overflow {}
+}
