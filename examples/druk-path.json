@@ -1,6 +1,6 @@
 {
   "name": "Druk Path trek",
-  "old_pricing": { "standard_size": 6, "standard_cost": 7013, "markup_percent": 8 },
+  "old_pricing": { "standard_size": 6, "standard_cost": 6538, "markup_percent": 8 },
   "guides": { "guests_each": 8, "per_day": 45 },
   "vehicles": [
     { "name": "minibus", "seats": 8, "per_drive": 130, "driver_per_day": 25 },

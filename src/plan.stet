@@ -1,14 +1,20 @@
 // Works through a tour's days for one party: its staff, seats, beds and pack animals.
 import ./fleet { hire_fleet }
-import ./money { Overflow }
+import ./money { Overflow, Price }
 import ./people { Group, Party }
 import ./rooms { Room, assign_rooms, everyone_has_a_bed, separate_guests_sleep_alone }
 import ./seats { Car, assign_seats, everyone_has_a_seat }
-import ./tour { Day, PackAnimals, Tour }
+import ./tour { Day, PackAnimals, Tour, Vehicle }
 
 pub data DayPlan { day: Day, cars: List<Car>, animals: Size, rooms: List<Room> }
 
-pub type Plan { pub readonly group: Group, pub readonly days: List<DayPlan> }
+pub type Plan {
+  pub readonly group: Group,
+  pub readonly guide_per_day: Price,
+  pub readonly fleet: List<Vehicle>,
+  pub readonly days: List<DayPlan>,
+}
+  claim @fleet.size == @group.drivers
   claim every planned in @days { planned.provides_for(@group) }
   claim every index in 0..@days.size - 1 { @days[index].day.lodging is not none }
 
@@ -23,7 +29,10 @@ spec fn DayPlan.provides_for(self, group: Group) -> Bool {
 }
 
 pub fn Plan.new(tour: Tour, party: Party) -> Plan {
-  claim if succeeds { result.group.party == party }
+  claim if succeeds {
+    result.group.party == party and result.guide_per_day == tour.guides.per_day
+  }
+
   claim if succeeds { result.days.map(planned => planned.day) == tour.days }
 
   guides = party.guests.ceil_div(tour.guides.guests_each)
@@ -50,7 +59,7 @@ pub fn Plan.new(tour: Tour, party: Party) -> Plan {
     })
   }
 
-  Plan { group, days }
+  Plan { group, guide_per_day: tour.guides.per_day, fleet, days }
 }
 
 fn animals_needed(animals: PackAnimals, walkers: Size) -> Size {
