@@ -18,6 +18,9 @@ pub fn times(price: Price, quantity: Size) -> Price {
   Money.units(price.units.checked_mul(quantity) else fail Overflow {})
 }
 
+pub fn shown(amount: Money) -> Text { amount.text().with_commas() }
+
+expect shown(-123_456.5) == "-123,456.50"
 expect plus(0.1, 0.2) == 0.3
 expect plus(90_000_000_000_000_000, 90_000_000_000_000_000) fails Overflow {}
 expect times(19.99, 3) == 59.97
