@@ -1,21 +1,32 @@
+// tour-prices compare TOUR [--from N] [--to N] [--separate N]
 // tour-prices itemize TOUR --guests N [--separate N] [--places]
 //
 // Costs a tour by the rooms, vehicles, guides and pack animals that a party really needs.
 import cli
+import glue
 import io
 import system
 import ./bill { Bill }
+import ./comparison_report
 import ./itemized_report
 import ./money { Overflow }
 import ./old_pricing { Count }
 import ./people { Party }
 import ./plan { Plan }
+import ./quotes { PricedBelowCost, Quote }
 import ./tour { Tour }
 import ./tour_file { InvalidTour }
 
 // Costs a tour by the rooms, vehicles, guides and pack animals that a party really needs.
 type Command =
+  | compare(tour: cli.File, Compare)  // compare old and new quotes across party sizes
   | itemize(tour: cli.File, Itemize)  // list one party's costs, day by day
+
+data Compare {
+  smallest: Count = 1,  // the smallest party
+  largest: Count = 16,  // the largest party
+  separate: Size = 0,   // how many guests in each party asked for separate rooms
+} where smallest <= largest, "--from is above --to"
 
 data Itemize {
   guests: Count,       // the size of the party
@@ -24,9 +35,19 @@ data Itemize {
 } where separate <= guests, "--separate is more than --guests"
 
 Command is cli.Cli
+Compare is cli.Cli { smallest as "--from", largest as "--to" }
 Itemize is cli.Cli
 
 fn read_tour(file: cli.File) -> Tour { tour_file.parse(io.read(file.path())) }
+
+fn compare(tour: Tour, options: Compare) -> Text {
+  var quotes = List<Quote>()
+  for guests in options.smallest..=options.largest {
+    quotes.push(Quote.new(tour, Party { guests, separate: options.separate }))
+  }
+
+  comparison_report.write(tour.name, options.separate, quotes)
+}
 
 fn itemize(tour: Tour, options: Itemize) -> Text {
   plan = Plan.new(tour, Party { guests: options.guests, separate: options.separate })
@@ -35,6 +56,7 @@ fn itemize(tour: Tour, options: Itemize) -> Text {
 
 fn run(command: Command) -> Text {
   match command {
+    :compare(file, options) => compare(read_tour(file), options)
     :itemize(file, options) => itemize(read_tour(file), options)
   }
 }
@@ -50,6 +72,9 @@ fn main() -> u8 {
       io.Error(e) => report_error(2, "{e}")
       InvalidTour(e) => report_error(1, "in the tour file, {e.reason}")
       Overflow(_) => report_error(1, "the numbers are too large to add up exactly")
+      PricedBelowCost(e) =>
+        report_error(1, "the old markup prices a party of {e.guests} below its cost")
+      glue.LibraryError(e) => report_error(1, "the old pricing module failed: {e.message}")
     }
   }
 

@@ -22,6 +22,33 @@ fn refused(exit_code: u8, message: Str) -> CommandResult {
   CommandResult { exit_code, stderr: "tour-prices: {message}\n" }
 }
 
+test "compare finds the sizes that were quoted at a loss" with scenarios {
+  expected = """
+    Paro weekend
+
+    Guests  Group cost  Per guest  Old quote  New quote  Old margin
+         6    1,200.00     200.00     220.00     220.00      120.00
+         7    1,620.00     231.43     220.00     255.00      -80.00  LOSS
+         8    1,740.00     217.50     220.00     240.00       20.00
+
+    Sizes quoted at a loss: 7
+
+    """
+  with_tool(() => {
+    expect run_command("compare tour --from 6 --to 8") == CommandResult { stdout: expected }
+    expect run_command("compare tour --from 6 --to 6").stdout.contains("at a loss: none\n")
+    expect run_command("compare tour --from 7 --to 6").exit_code == 2
+  })
+}
+
+test "separate rooms can turn the standard group into a loss" with scenarios {
+  with_tool(() => {
+    lines = run_command("compare tour --to 6 --separate 5").stdout.lines().map(line => Text(line))
+    expect lines[0] == "Paro weekend, with separate rooms for up to 5 guests"
+    expect lines.has("Sizes quoted at a loss: 1, 2, 3, 4, 5, 6")
+  })
+}
+
 test "itemize lists each day's costs, and with --places, the seats and beds" with scenarios {
   expected = """
     Paro weekend: 4 guests, 1 guide, 1 driver

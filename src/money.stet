@@ -12,7 +12,8 @@ pub fn plus(a: Price, b: Price) -> Price {
   a.checked_add(b) else fail Overflow {}
 }
 
-pub fn times(price: Price, quantity: Size) -> Price {
+pub fn times(price: Price, quantity: Int) -> Price {
+  require quantity >= 0
   claim if succeeds { result == price * quantity }
 
   Money.units(price.units.checked_mul(quantity) else fail Overflow {})
@@ -20,6 +21,14 @@ pub fn times(price: Price, quantity: Size) -> Price {
 
 pub fn shown(amount: Money) -> Text { amount.text().with_commas() }
 
+// A share is rounded only to be shown, and nothing is worked out from it.
+pub fn shown_share(total: Price, shares: Int) -> Text {
+  require shares >= 1
+
+  shown(total.div(shares, :half_up))
+}
+
+expect shown_share(200, 3) == "66.67"
 expect shown(-123_456.5) == "-123,456.50"
 expect plus(0.1, 0.2) == 0.3
 expect plus(90_000_000_000_000_000, 90_000_000_000_000_000) fails Overflow {}
