@@ -1,5 +1,7 @@
 // Writes the quotes for a run of party sizes.
 import unicode
+import ./bill { Resource }
+import ./jumps
 import ./money { shown, shown_share }
 import ./quotes { Quote }
 
@@ -10,7 +12,7 @@ pub fn write(tour_name: Str, separate: Size, quotes: [Quote]) -> Text {
     ", with separate rooms for up to {separate.with_noun("guest")}"
   }
 
-  "{tour_name}{rooms}\n\n{quote_table(quotes)}\n{losses(quotes)}"
+  "{tour_name}{rooms}\n\n{quote_table(quotes)}\n{losses(quotes)}\n{all_jumps(quotes)}"
 }
 
 fn quote_table(quotes: [Quote]) -> Text {
@@ -35,4 +37,39 @@ fn quote_table(quotes: [Quote]) -> Text {
 fn losses(quotes: [Quote]) -> Text {
   sizes = quotes.filter(quote => quote.was_a_loss()).map(quote => "{quote.guests}")
   "Sizes quoted at a loss: {if sizes.is_empty() { "none" } else { sizes.join(", ") }}\n"
+}
+
+fn all_jumps(quotes: [Quote]) -> Text {
+  var sections = List<Text>()
+  for index in 1..quotes.size {
+    before = quotes[index - 1]
+    after = quotes[index]
+    causes = jumps.causes(before, after)
+    if not causes.is_empty() { sections.push(jump(before, after, causes)) }
+  }
+
+  if sections.is_empty() {
+    return "The cost per guest never rises between these sizes.\n"
+  }
+
+  sections.join("\n")
+}
+
+fn jump(before: Quote, after: Quote, causes: [Resource]) -> Text {
+  var rows = List<List<Text>>()
+  rows.push(["", "new quote", shown(before.new_price), "->", shown(after.new_price)])
+  for resource in causes {
+    changes = jumps.changes(resource, before.bill, after.bill)
+    rows.push([
+      "",
+      "{resource.label} per guest",
+      shown_share(before.bill.cost_of(resource), before.guests),
+      "->",
+      shown_share(after.bill.cost_of(resource), after.guests),
+      changes.map(change => "{change.what} {change.before} -> {change.after}").join(", "),
+    ])
+  }
+
+  details = unicode.format_table(rows, [:left, :left, :right, :left, :right])
+  "Jump from {before.guests} to {after.guests} guests: {causes[0].label}\n{details}"
 }

@@ -22,7 +22,7 @@ fn refused(exit_code: u8, message: Str) -> CommandResult {
   CommandResult { exit_code, stderr: "tour-prices: {message}\n" }
 }
 
-test "compare finds the sizes that were quoted at a loss" with scenarios {
+test "compare finds the sizes that were quoted at a loss, and the jumps" with scenarios {
   expected = """
     Paro weekend
 
@@ -33,10 +33,16 @@ test "compare finds the sizes that were quoted at a loss" with scenarios {
 
     Sizes quoted at a loss: 7
 
+    Jump from 6 to 7 guests: vehicles
+      new quote           220.00  ->  255.00
+      vehicles per guest   36.67  ->   62.86  van 1 -> 2, driver 1 -> 2
+      rooms per guest      53.33  ->   60.00  single room 0 -> 1, staff room 1 -> 2
+
     """
   with_tool(() => {
     expect run_command("compare tour --from 6 --to 8") == CommandResult { stdout: expected }
-    expect run_command("compare tour --from 6 --to 6").stdout.contains("at a loss: none\n")
+    expect run_command("compare tour --from 6 --to 6").stdout
+      .ends_with("at a loss: none\n\nThe cost per guest never rises between these sizes.\n")
     expect run_command("compare tour --from 7 --to 6").exit_code == 2
   })
 }

@@ -1,0 +1,61 @@
+// Finds where a larger party costs more per traveler, and which resources made it so.
+import ./bill { Bill, Charge, Resource, resources_add_up }
+import ./money { Price }
+import ./quotes { Quote }
+
+// How many of something the smaller party and the larger one use on the same day.
+pub data Change { what: Text, before: Int, after: Int }
+
+// Returns the resources whose cost per traveler rose, with the largest rise first. There are none
+// unless the whole cost per traveler rose.
+pub fn causes(before: Quote, after: Quote) -> List<Resource> {
+  spec is_jump = after.bill.total * before.guests > before.bill.total * after.guests
+  claim result.is_empty() == not is_jump
+  claim every resource: Resource {
+    result.has(resource)
+      == (is_jump
+        and after.bill.cost_of(resource) * before.guests
+          > before.bill.cost_of(resource) * after.guests)
+  }
+
+  claim every other in result {
+    rise_in(other, before, after) <= rise_in(result[0], before, after)
+  }
+
+  proof resources_add_up(before.bill)
+  proof resources_add_up(after.bill)
+  if weighted(after.bill.total, before) <= weighted(before.bill.total, after) { return [] }
+
+  risen = Resource.all.filter(resource => rise_in(resource, before, after) > 0)
+  risen.sorted_by(resource => -rise_in(resource, before, after))
+}
+
+// Multiplying each party's cost by the other's size compares costs per traveler with no rounding.
+fn weighted(cost: Price, other: Quote) -> i128 { i128(cost.units) * other.guests }
+
+fn rise_in(resource: Resource, before: Quote, after: Quote) -> i128 {
+  weighted(after.bill.cost_of(resource), before) - weighted(before.bill.cost_of(resource), after)
+}
+
+// Lists what differs between two bills for one resource. A change on several days is listed once.
+pub fn changes(resource: Resource, before: Bill, after: Bill) -> List<Change> {
+  had = quantities(before, resource)
+  has = quantities(after, resource)
+  var found = List<Change>()
+  for charge in has.keys() + had.keys() {
+    change = Change {
+      what: charge.what,
+      before: had.get(charge) else 0,
+      after: has.get(charge) else 0,
+    }
+
+    if change.before != change.after { found.push_unique(change) }
+  }
+
+  found
+}
+
+fn quantities(bill: Bill, resource: Resource) -> Map<Charge, Int> {
+  items = bill.items.filter(item => item.charge.resource == resource)
+  Map.of(items, item => (item.charge, Int(item.quantity)))
+}
