@@ -1,6 +1,6 @@
 // A tour's days and rates, which are the same for a party of any size.
 import ./money { Price }
-import ./old_pricing { Count, Terms }
+import ./old_pricing { Terms }
 
 pub type Name = Text where is_name(it), "can't be blank or have control characters"
 
@@ -52,3 +52,5 @@ pub fn has_every_night(days: [Day]) -> Bool {
 pub fn has_transport(days: [Day], vehicles: [Vehicle]) -> Bool {
   not vehicles.is_empty() or days.all(day => not day.has_drive)
 }
+
+pub type Count = Int where it >= 1
