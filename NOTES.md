@@ -12,3 +12,14 @@
 4. The itemized costs add up exactly to the group's cost, and nothing that the group uses is left off.
 5. A size is called a loss exactly when its old quotes bring in less than it costs, and a new quote is never a loss.
 6. Every jump names the resource behind it.
+
+## Other rules
+- A guest who is left over after pairing gets a single room, and never shares with staff.
+- Guides and drivers share staff rooms, and a room that's partly filled is paid for in full.
+- One mix of vehicles serves the whole tour. It's chosen by hire and drivers' wages, and a tie goes to fewer vehicles. Drivers' beds and fees are charged, but don't affect the choice.
+- A tour with no drive has no vehicles and no drivers.
+- On a trek, the animals carry for guests and guides, but not for drivers.
+- Breaking even isn't a loss.
+- A second vehicle or guide isn't a jump if the cost per traveler still falls. The first size in a comparison is never a jump.
+- Costs per guest are rounded only to be shown. Losses and jumps are decided on exact amounts.
+- A tour file is refused if it has an unknown field, or gives one name to two vehicles, two lodgings or two fees of the same night.

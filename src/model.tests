@@ -1,0 +1,171 @@
+// Compares the program with a slow, plain costing of generated tours. The model follows README.md
+// and NOTES.md, works in cents, and calls none of the program's code.
+import ./bill { Resource }
+import ./jumps
+import ./people { Party }
+import ./quotes { Quote }
+import ./tour_file
+
+type Cents = Int where 0 <= it <= 30_000
+type Few = Int where 1 <= it <= 9
+type Kg = Int where 0 <= it <= 40
+
+data Ride { passengers: Few, hire: Cents, wage: Cents }
+data Inn { twin: Cents, single: Cents, staff_room: Cents, staff_beds: Few, group_fee: Cents }
+data Stage { drive: Bool, trek: Bool, inn: Inn }
+
+// The last stage has no night.
+data Sketch {
+  stages: [Stage; 4],
+  rides: [Ride; 2],
+  guests_per_guide: Few,
+  guide_wage: Cents,
+  animal_hire: Cents,
+  animal_kg: Few,
+  person_kg: Kg,
+  camp_kg: Kg,
+  guest_fee: Cents,
+  person_fee: Cents,
+  standard_size: Few,
+  markup_percent: u8,
+}
+
+fn decimal(cents: Int) -> Text { "{cents / 100}.{(cents % 100).zero_pad(2)}" }
+
+fn object(fields: [(Str, Text)]) -> Text {
+  members = fields.map(((name, value)) => "\"{name}\": {value}")
+  "\{{members.join(", ")}}"
+}
+
+fn array(items: [Text]) -> Text { "[{items.join(", ")}]" }
+
+fn fee(cents: Int, per: Str) -> Text {
+  object([("name", "\"{per} fee\""), ("amount", decimal(cents)), ("per", "\"{per}\"")])
+}
+
+fn Sketch.file(self) -> Text {
+  var vehicles = List<Text>(), lodgings = List<Text>(), days = List<Text>()
+  for index, ride in @rides {
+    vehicles.push(object([
+      ("name", "\"ride {index}\""),
+      ("seats", "{ride.passengers + 1}"),
+      ("per_drive", decimal(ride.hire)),
+      ("driver_per_day", decimal(ride.wage)),
+    ]))
+  }
+
+  for index, stage in @stages {
+    name = "\"inn {index}\""
+    lodgings.push(object([
+      ("name", name),
+      ("twin", decimal(stage.inn.twin)),
+      ("single", decimal(stage.inn.single)),
+      ("staff_room", decimal(stage.inn.staff_room)),
+      ("staff_beds", "{stage.inn.staff_beds}"),
+      ("fees", array([fee(stage.inn.group_fee, "group")])),
+    ]))
+    days.push(object([
+      ("title", "\"stage {index}\""),
+      ("drive", "{stage.drive}"),
+      ("trek", "{stage.trek}"),
+      ("night", if index == @stages.size - 1 { "null" } else { name }),
+    ]))
+  }
+
+  old_pricing = object([
+    ("standard_size", "{@standard_size}"),
+    ("standard_cost", decimal(@costs(@standard_size, 0).sum())),
+    ("markup_percent", "{@markup_percent}"),
+  ])
+  pack_animals = object([
+    ("per_day", decimal(@animal_hire)),
+    ("carries_kg", "{@animal_kg}"),
+    ("kg_per_person", "{@person_kg}"),
+    ("camp_kg", "{@camp_kg}"),
+  ])
+  object([
+    ("name", "\"sketch\""),
+    ("old_pricing", old_pricing),
+    ("guides", object([("guests_each", "{@guests_per_guide}"), ("per_day", decimal(@guide_wage))])),
+    ("vehicles", array(vehicles)),
+    ("pack_animals", pack_animals),
+    ("nightly_fees", array([fee(@guest_fee, "guest"), fee(@person_fee, "person")])),
+    ("lodgings", array(lodgings)),
+    ("days", array(days)),
+  ])
+}
+
+fn fewest(need: Int, each_holds: Int) -> Int {
+  var count = 0
+  while count * each_holds < need { count += 1 }
+  count
+}
+
+// Tries every mix, and returns the cheapest one's cost and its number of vehicles.
+fn Sketch.transport(self, passengers: Int) -> (Int, Int) {
+  if not @stages.any(stage => stage.drive) { return (0, 0) }
+
+  var mixes = List<(Int, Int)>()
+  for first in 0..=passengers {
+    second = fewest(passengers - first * @rides[0].passengers, @rides[1].passengers)
+    var cents = 0
+    for stage in @stages {
+      cents += first * @rides[0].wage + second * @rides[1].wage
+      if stage.drive { cents += first * @rides[0].hire + second * @rides[1].hire }
+    }
+
+    mixes.push((cents, first + second))
+  }
+
+  mixes.sorted()[0]
+}
+
+// Returns the cost of the rooms, vehicles, guides, pack animals and fees.
+fn Sketch.costs(self, guests: Int, separate: Int) -> List<Int> {
+  guides = fewest(guests, @guests_per_guide)
+  (transport, drivers) = @transport(guests + guides)
+  twins = max(guests - separate, 0) / 2
+  var rooms = 0, fees = 0
+  for stage in @stages[..@stages.size - 1] {
+    inn = stage.inn
+    rooms += twins * inn.twin + (guests - 2 * twins) * inn.single
+    rooms += fewest(guides + drivers, inn.staff_beds) * inn.staff_room
+    fees += guests * @guest_fee + (guests + guides + drivers) * @person_fee + inn.group_fee
+  }
+
+  animals = fewest(@camp_kg + (guests + guides) * @person_kg, @animal_kg)
+  treks = @stages.count(stage => stage.trek)
+  [rooms, transport, guides * @guide_wage * @stages.size, animals * treks * @animal_hire, fees]
+}
+
+fn Sketch.price(self, guests: Int, separate: Int) -> Int {
+  marked_up = @costs(guests, separate).sum() * (100 + Int(@markup_percent))
+  marked_up.ceil_div(guests * 10_000) * 100
+}
+
+test "costs, quotes, losses and jumps match the model" (sketch: Sketch, asked: Few?) {
+  tour = tour_file.parse(sketch.file())
+  separate: Size = asked else 0
+  old_price = sketch.price(sketch.standard_size, 0)
+  for guests in 1..=20 {
+    quote = Quote.new(tour, Party { guests, separate })
+    costs = sketch.costs(guests, separate)
+    expect Resource.all.map(resource => quote.bill.cost_of(resource).units) == costs
+    expect quote.bill.total.units == costs.sum()
+    expect quote.old_price.units == old_price
+    expect quote.new_price.units == sketch.price(guests, separate)
+    expect quote.was_a_loss() == (old_price * guests < costs.sum())
+
+    next_costs = sketch.costs(guests + 1, separate)
+    rises =
+      List.filled_by(costs.size, index => next_costs[index] * guests - costs[index] * (guests + 1))
+    causes = jumps.causes(quote, Quote.new(tour, Party { guests: guests + 1, separate }))
+    expected: List<Int> = if rises.sum() > 0 {
+      rises.filter(rise => rise > 0).sorted().reversed()
+    } else {
+      []
+    }
+
+    expect causes.map(resource => rises[Int(resource)]) == expected
+  }
+}
