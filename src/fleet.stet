@@ -32,7 +32,7 @@ pub fn hire_fleet(tour: Tour, passengers: Size) -> List<Vehicle> {
   cheapest_mix(offers, passengers).map(offer => offer.vehicle).sorted_by(vehicle => -vehicle.seats)
 }
 
-spec fn room_in(mix: [Offer]) -> Int { mix.sum(offer => passenger_seats(offer.vehicle)) }
+spec fn room_in(mix: [Offer]) -> Int { mix.sum(offer => offer.vehicle.seats - 1) }
 spec fn cents_of(mix: [Offer]) -> Int { mix.sum(offer => offer.cost.units) }
 
 spec fn can_carry(mix: [Offer], offers: [Offer], passengers: Int) -> Bool {

@@ -7,6 +7,7 @@ pub type Price = Money where it >= 0
 pub data Overflow {}
 
 pub fn plus(a: Price, b: Price) -> Price {
+  claim fails == (a.units + b.units > Int.max_value())
   claim if succeeds { result == a + b }
 
   a.checked_add(b) else fail Overflow {}
@@ -14,6 +15,7 @@ pub fn plus(a: Price, b: Price) -> Price {
 
 pub fn times(price: Price, quantity: Int) -> Price {
   require quantity >= 0
+  claim fails == (price.units * quantity > Int.max_value())
   claim if succeeds { result == price * quantity }
 
   Money.units(price.units.checked_mul(quantity) else fail Overflow {})

@@ -16,6 +16,10 @@ pub type Plan {
 }
   claim @fleet.size == @group.drivers
   claim every planned in @days { planned.provides_for(@group) }
+  claim every planned in @days {
+    if planned.day.has_drive { planned.cars.map(car => car.vehicle) == @fleet }
+  }
+  // Every night has a lodging, and so a bed for everyone.
   claim every index in 0..@days.size - 1 { @days[index].day.lodging is not none }
 
 spec fn DayPlan.provides_for(self, group: Group) -> Bool {

@@ -22,6 +22,7 @@ pub data PricedBelowCost { guests: tour.Count }
 
 pub fn Quote.new(tour: Tour, party: Party) -> Quote {
   claim if succeeds { result.guests == party.guests }
+  claim if succeeds { result.bill == Bill.new(Plan.new(tour, party)) }
 
   guests = party.guests
   bill = Bill.new(Plan.new(tour, party))
