@@ -1,6 +1,6 @@
 // Chooses the cheapest mix of vehicles that has room for a number of passengers.
 import ./money { Price, plus, times }
-import ./tour { Tour, Vehicle }
+import ./tour { Count, Tour, Vehicle }
 
 // A vehicle, with the cost of its hire and its driver's wages for the whole tour.
 data Offer { vehicle: Vehicle, cost: Price }
@@ -8,7 +8,7 @@ data Offer { vehicle: Vehicle, cost: Price }
 // The best fleet for some number of passengers: one offer, and the best fleet for those it leaves.
 data Choice { cost: Price, vehicles: Size, offer_index: Size }
 
-pub fn passenger_seats(vehicle: Vehicle) -> tour.Count { vehicle.seats - 1 }
+pub fn passenger_seats(vehicle: Vehicle) -> Count { vehicle.seats - 1 }
 
 // The same vehicles and drivers stay with the group for the whole tour. The largest come first.
 pub fn hire_fleet(tour: Tour, passengers: Size) -> List<Vehicle> {

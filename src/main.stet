@@ -13,7 +13,7 @@ import ./money { Overflow }
 import ./people { Party }
 import ./plan { Plan }
 import ./quotes { PricedBelowCost, Quote }
-import ./tour { Tour }
+import ./tour { Count, Tour }
 import ./tour_file { InvalidTour }
 
 // Costs a tour by the rooms, vehicles, guides and pack animals that a party really needs.
@@ -22,13 +22,13 @@ type Command =
   | itemize(tour: cli.File, Itemize)  // list one party's costs, day by day
 
 data Compare {
-  smallest: tour.Count = 1,  // the smallest party
-  largest: tour.Count = 16,  // the largest party
-  separate: Size = 0,        // how many guests in each party asked for separate rooms
+  smallest: Count = 1,  // the smallest party
+  largest: Count = 16,  // the largest party
+  separate: Size = 0,   // how many guests in each party asked for separate rooms
 } where smallest <= largest, "--from is above --to"
 
 data Itemize {
-  guests: tour.Count,  // the size of the party
+  guests: Count,       // the size of the party
   separate: Size = 0,  // how many guests asked for separate rooms
   places: Bool,        // also list who sits and sleeps where
 } where separate <= guests, "--separate is more than --guests"

@@ -1,12 +1,12 @@
 // Who goes on a tour.
-import ./tour
+import ./tour { Count }
 
 // The paying guests. The first `separate` of them asked for separate rooms, which is all of them if
 // the party is no larger than that.
-pub data Party { guests: tour.Count, separate: Size = 0 }
+pub data Party { guests: Count, separate: Size = 0 }
 
 // A party with its staff.
-pub data Group { party: Party, guides: tour.Count, drivers: Size }
+pub data Group { party: Party, guides: Count, drivers: Size }
 
 pub type Role = guest | guide | driver
 

@@ -5,11 +5,11 @@ import ./money { Money, Price, times }
 import ./old_pricing { OldPricing }
 import ./people { Party }
 import ./plan { Plan }
-import ./tour { Tour }
+import ./tour { Count, Tour }
 
 // The prices are per traveler, and the margin is the whole group's.
 pub type Quote {
-  pub readonly guests: tour.Count,
+  pub readonly guests: Count,
   pub readonly bill: Bill,
   pub readonly old_price: Price,
   pub readonly new_price: Price,
@@ -18,7 +18,7 @@ pub type Quote {
   claim @new_price * @guests >= @bill.total
   claim @old_margin == @old_price * @guests - @bill.total
 
-pub data PricedBelowCost { guests: tour.Count }
+pub data PricedBelowCost { guests: Count }
 
 pub fn Quote.new(tour: Tour, party: Party) -> Quote {
   claim if succeeds { result.guests == party.guests }

@@ -1,6 +1,6 @@
 // Gives everyone a bed for one night.
 import ./people { Group, Party, Person, numbered, times_in }
-import ./tour
+import ./tour { Count }
 
 pub table RoomKind | label: Str {
   single           | "single room"
@@ -40,7 +40,7 @@ pub spec fn separate_guests_sleep_alone(party: Party, rooms: [Room]) -> Bool {
   }
 }
 
-pub fn assign_rooms(group: Group, staff_beds: tour.Count) -> List<Room> {
+pub fn assign_rooms(group: Group, staff_beds: Count) -> List<Room> {
   claim everyone_has_a_bed(group, result, staff_beds)
   claim separate_guests_sleep_alone(group.party, result)
 
@@ -79,7 +79,7 @@ fn guest_rooms(party: Party) -> List<Room> {
   rooms
 }
 
-fn staff_rooms(staff: [Person], beds: tour.Count) -> List<Room> {
+fn staff_rooms(staff: [Person], beds: Count) -> List<Room> {
   proved require every person in staff { person.role != :guest }
   claim every person: Person { beds_of(result, person) == times_in(staff, person) }
   claim every room in result { room.kind == :staff and room.is_proper(beds) }

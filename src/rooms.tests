@@ -1,11 +1,4 @@
-import ./tour
-
-fn rooming_list(
-  party: Party,
-  guides: tour.Count,
-  drivers: Size,
-  staff_beds: tour.Count,
-) -> List<Text> {
+fn rooming_list(party: Party, guides: Count, drivers: Size, staff_beds: Count) -> List<Text> {
   rooms = assign_rooms(Group { party, guides, drivers }, staff_beds)
   rooms.map(room => "{room.kind.name}: {room.sleepers.map(person => person.label()).join(", ")}")
 }

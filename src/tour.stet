@@ -8,6 +8,7 @@ fn is_name(text: Str) -> Bool {
   not text.is_blank() and not text.chars.any(char => char.is_unsafe_to_print())
 }
 
+pub type Count = Int where it >= 1
 pub type Seats = Int where it >= 2, "must be at least 2, since the driver takes one"
 pub type Kilograms = Int where it >= 0
 
@@ -52,5 +53,3 @@ pub fn has_every_night(days: [Day]) -> Bool {
 pub fn has_transport(days: [Day], vehicles: [Vehicle]) -> Bool {
   not vehicles.is_empty() or days.all(day => not day.has_drive)
 }
-
-pub type Count = Int where it >= 1
