@@ -23,6 +23,19 @@ cp "$(dirname "$0")/../examples/druk-path.json" tour.json
 expect_exit 0 "$PROGRAM" itemize tour.json --guests 6
 expect_text out 'Group cost    6,538.00'
 
+# This goes through the Python that ships with the program.
+expect_exit 0 "$PROGRAM" compare tour.json
+expect_text out 'Sizes quoted at a loss: 1, 2, 3, 4, 7'
+expect_text out 'Jump from 6 to 7 guests: vehicles'
+expect_text out 'Jump from 8 to 9 guests: guides'
+
+# Far beyond any real party, the printed items still add up to the cost that compare prints.
+expect_exit 0 "$PROGRAM" compare tour.json --to 1000 --separate 3
+compared=$(tr -d ,. < out | awk '$1 == 1000 { print $2 }')
+expect_exit 0 "$PROGRAM" itemize tour.json --guests 1000 --separate 3
+itemized=$(tr -d ,. < out | awk '/[0-9] x / { cents += $NF } END { print cents }')
+test "$itemized" -eq "$compared"
+
 expect_exit 2 "$PROGRAM" itemize missing --guests 6
 expect_text err 'no such file or folder'
 
