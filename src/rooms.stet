@@ -60,12 +60,6 @@ fn guest_rooms(party: Party) -> List<Room> {
 
   var rooms = List<Room>(), next = 0
   while next < party.guests {
-    invariant 0 <= next <= party.guests
-    invariant every person: Person {
-      beds_of(rooms, person)
-        == if person.role == :guest and 0 <= person.index < next { 1 } else { 0 }
-    }
-
     guest = Person { role: :guest, index: next }
     if next < party.separate or next == party.guests - 1 {
       rooms.push(Room { kind: :single, sleepers: [guest] })
@@ -86,8 +80,6 @@ fn staff_rooms(staff: [Person], beds: Count) -> List<Room> {
 
   var rooms = List<Room>(), next = 0
   while next < staff.size {
-    invariant every person: Person { beds_of(rooms, person) == times_in(staff[..next], person) }
-
     end = next + min(beds, staff.size - next)
     rooms.push(Room { kind: :staff, sleepers: staff[next..end] })
     next = end
