@@ -65,7 +65,7 @@ fn Bill.add_daytime(edit self, day: Int, planned: DayPlan, plan: Plan) {
     @add(Charge { day, resource: :vehicles, what: "driver", rate: vehicle.driver_per_day }, 1)
   }
 
-  guiding = Charge { day, resource: :guides, what: "guide", rate: plan.guide_per_day }
+  guiding = Charge { day, resource: :guides, what: "guide", rate: plan.guiding.per_day }
   @add(guiding, plan.group.guides)
   if planned.day.pack_animals is some(animals) {
     charge = Charge { day, resource: :pack_animals, what: "pack animal", rate: animals.per_day }
@@ -125,7 +125,7 @@ fn payers(fee: Fee, group: Group) -> Size {
 spec fn daytime_cents(planned: DayPlan, plan: Plan) -> Int {
   planned.cars.sum(car => car.vehicle.per_drive.units)
     + plan.fleet.sum(vehicle => vehicle.driver_per_day.units)
-    + plan.guide_per_day.units * plan.group.guides
+    + plan.guiding.per_day.units * plan.group.guides
     + if planned.day.pack_animals is some(animals) {
       animals.per_day.units * planned.animals
     } else {

@@ -1,20 +1,22 @@
 // Works through a tour's days for one party: its staff, seats, beds and pack animals.
 import ./fleet { hire_fleet }
-import ./money { Overflow, Price }
+import ./money { Overflow }
 import ./people { Group, Party }
 import ./rooms { Room, assign_rooms, everyone_has_a_bed, separate_guests_sleep_alone }
 import ./seats { Car, assign_seats, everyone_has_a_seat }
-import ./tour { Day, PackAnimals, Tour, Vehicle }
+import ./tour { Day, Guides, PackAnimals, Tour, Vehicle, is_just_enough }
 
 pub data DayPlan { day: Day, cars: List<Car>, animals: Size, rooms: List<Room> }
 
 pub type Plan {
   pub readonly group: Group,
-  pub readonly guide_per_day: Price,
+  pub readonly guiding: Guides,
   pub readonly fleet: List<Vehicle>,
   pub readonly days: List<DayPlan>,
 }
+  claim is_just_enough(@group.guides, @guiding.guests_each, @group.party.guests)
   claim @fleet.size == @group.drivers
+  claim every planned in @days { planned.has_just_enough_animals(@group) }
   claim every planned in @days { planned.provides_for(@group) }
   claim every planned in @days {
     if planned.day.has_drive { planned.cars.map(car => car.vehicle) == @fleet }
@@ -32,9 +34,15 @@ spec fn DayPlan.provides_for(self, group: Group) -> Bool {
   has_seats and has_beds and separate_guests_sleep_alone(group.party, @rooms)
 }
 
+spec fn DayPlan.has_just_enough_animals(self, group: Group) -> Bool {
+  terms = @day.pack_animals else return @animals == 0
+  load_kg = terms.camp_kg + terms.kg_per_person * (group.party.guests + group.guides)
+  is_just_enough(@animals, terms.carries_kg, load_kg)
+}
+
 pub fn Plan.new(tour: Tour, party: Party) -> Plan {
   claim if succeeds {
-    result.group.party == party and result.guide_per_day == tour.guides.per_day
+    result.group.party == party and result.guiding == tour.guides
   }
 
   claim if succeeds { result.days.map(planned => planned.day) == tour.days }
@@ -63,14 +71,12 @@ pub fn Plan.new(tour: Tour, party: Party) -> Plan {
     })
   }
 
-  Plan { group, guide_per_day: tour.guides.per_day, fleet, days }
+  Plan { group, guiding: tour.guides, fleet, days }
 }
 
 fn animals_needed(animals: PackAnimals, walkers: Size) -> Size {
-  // They can carry the whole load, and one fewer couldn't.
   claim if succeeds {
-    load_kg = animals.camp_kg + animals.kg_per_person * walkers
-    (result - 1) * animals.carries_kg < load_kg <= result * animals.carries_kg
+    is_just_enough(result, animals.carries_kg, animals.camp_kg + animals.kg_per_person * walkers)
   }
 
   baggage_kg = animals.kg_per_person.checked_mul(walkers) else fail Overflow {}

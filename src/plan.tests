@@ -23,4 +23,9 @@ test "one kilogram too many takes another animal" {
   expect animals_needed(PackAnimals { ..animals, camp_kg: Int.max_value() }, 3) fails Overflow {}
 }
 
+test "a trek with nothing to carry takes no animals" {
+  animals = PackAnimals { per_day: 1, carries_kg: 50, kg_per_person: 0, camp_kg: 0 }
+  expect animals_needed(animals, 3) == 0
+}
+
 expect plan_for(Int.max_value()) fails Overflow {}

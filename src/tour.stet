@@ -53,3 +53,8 @@ pub fn has_every_night(days: [Day]) -> Bool {
 pub fn has_transport(days: [Day], vehicles: [Vehicle]) -> Bool {
   not vehicles.is_empty() or days.all(day => not day.has_drive)
 }
+
+// That many guides, animals or rooms meet the need, and one fewer wouldn't.
+pub spec fn is_just_enough(count: Int, each_takes: Int, need: Int) -> Bool {
+  (count - 1) * each_takes < need <= count * each_takes
+}
