@@ -2,7 +2,9 @@
 import ./fleet { hire_fleet }
 import ./money { Overflow }
 import ./people { Group, Party }
-import ./rooms { Room, assign_rooms, everyone_has_a_bed, separate_guests_sleep_alone }
+import ./rooms {
+  Room, assign_rooms, everyone_has_a_bed, no_room_is_spare, separate_guests_sleep_alone,
+}
 import ./seats { Car, assign_seats, everyone_has_a_seat }
 import ./tour { Day, Guides, PackAnimals, Tour, Vehicle, is_just_enough }
 
@@ -28,6 +30,7 @@ spec fn DayPlan.provides_for(self, group: Group) -> Bool {
   has_seats = if @day.has_drive { everyone_has_a_seat(group, @cars) } else { @cars.is_empty() }
   has_beds = match @day.lodging {
     some(lodging) => everyone_has_a_bed(group, @rooms, lodging.staff_beds)
+      and no_room_is_spare(group, @rooms, lodging.staff_beds)
     none => @rooms.is_empty()
   }
 

@@ -1,6 +1,6 @@
 // Gives everyone a bed for one night.
 import ./people { Group, Party, Person, numbered, times_in }
-import ./tour { Count }
+import ./tour { Count, is_just_enough }
 
 pub table RoomKind | label: Str {
   single           | "single room"
@@ -40,9 +40,26 @@ pub spec fn separate_guests_sleep_alone(party: Party, rooms: [Room]) -> Bool {
   }
 }
 
+spec fn count_of_kind(rooms: [Room], kind: RoomKind) -> Int {
+  rooms.count(room => room.kind == kind)
+}
+
+// The guests who will share are all paired, apart from one if their number is odd.
+spec fn sharers_are_paired(party: Party, rooms: [Room]) -> Bool {
+  sharers = max(party.guests - party.separate, 0)
+  count_of_kind(rooms, :twin) == sharers / 2
+    and count_of_kind(rooms, :single) == party.guests - sharers + sharers % 2
+}
+
+pub spec fn no_room_is_spare(group: Group, rooms: [Room], staff_beds: Int) -> Bool {
+  sharers_are_paired(group.party, rooms)
+    and is_just_enough(count_of_kind(rooms, :staff), staff_beds, group.guides + group.drivers)
+}
+
 pub fn assign_rooms(group: Group, staff_beds: Count) -> List<Room> {
   claim everyone_has_a_bed(group, result, staff_beds)
   claim separate_guests_sleep_alone(group.party, result)
+  claim no_room_is_spare(group, result, staff_beds)
 
   staff = numbered(:guide, group.guides) + numbered(:driver, group.drivers)
   guest_rooms(group.party) + staff_rooms(staff, staff_beds)
@@ -57,9 +74,14 @@ fn guest_rooms(party: Party) -> List<Room> {
 
   claim every room in result { room.kind != :staff and room.is_proper(0) }
   claim separate_guests_sleep_alone(party, result)
+  claim sharers_are_paired(party, result)
 
   var rooms = List<Room>(), next = 0
   while next < party.guests {
+    invariant count_of_kind(rooms, :single) + 2 * count_of_kind(rooms, :twin) == next
+    invariant count_of_kind(rooms, :twin) == max(next - party.separate, 0) / 2
+    invariant next == party.guests or count_of_kind(rooms, :single) == min(next, party.separate)
+
     guest = Person { role: :guest, index: next }
     if next < party.separate or next == party.guests - 1 {
       rooms.push(Room { kind: :single, sleepers: [guest] })
@@ -77,9 +99,13 @@ fn staff_rooms(staff: [Person], beds: Count) -> List<Room> {
   proved require every person in staff { person.role != :guest }
   claim every person: Person { beds_of(result, person) == times_in(staff, person) }
   claim every room in result { room.kind == :staff and room.is_proper(beds) }
+  claim is_just_enough(result.size, beds, staff.size)
 
   var rooms = List<Room>(), next = 0
   while next < staff.size {
+    invariant is_just_enough(rooms.size, beds, next)
+    invariant next == min(rooms.size * beds, staff.size)
+
     end = next + min(beds, staff.size - next)
     rooms.push(Room { kind: :staff, sleepers: staff[next..end] })
     next = end
