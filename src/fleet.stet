@@ -10,6 +10,29 @@ data Choice { cost: Price, vehicles: Size, offer_index: Size }
 
 pub fn passenger_seats(vehicle: Vehicle) -> Count { vehicle.seats - 1 }
 
+// What a vehicle and its driver cost for the whole tour.
+spec fn tour_cents(vehicle: Vehicle, tour: Tour) -> Int {
+  vehicle.per_drive.units * tour.days.count(day => day.has_drive)
+    + vehicle.driver_per_day.units * tour.days.size
+}
+
+spec fn fleet_cents(fleet: [Vehicle], tour: Tour) -> Int {
+  fleet.sum(vehicle => tour_cents(vehicle, tour))
+}
+
+spec fn could_hire(fleet: [Vehicle], tour: Tour, passengers: Int) -> Bool {
+  fleet.sum(vehicle => vehicle.seats - 1) >= passengers
+    and every vehicle in fleet { tour.vehicles.has(vehicle) }
+}
+
+pub spec fn is_cheapest_fleet(fleet: [Vehicle], tour: Tour, passengers: Int) -> Bool {
+  if not tour.days.any(day => day.has_drive) { return fleet.is_empty() }
+
+  could_hire(fleet, tour, passengers) and every other: List<Vehicle> {
+    if could_hire(other, tour, passengers) { fleet_cents(fleet, tour) <= fleet_cents(other, tour) }
+  }
+}
+
 // The same vehicles and drivers stay with the group for the whole tour. The largest come first.
 pub fn hire_fleet(tour: Tour, passengers: Size) -> List<Vehicle> {
   claim if succeeds and tour.days.any(day => day.has_drive) {
@@ -20,16 +43,57 @@ pub fn hire_fleet(tour: Tour, passengers: Size) -> List<Vehicle> {
     every vehicle in result { tour.vehicles.has(vehicle) }
   }
 
+  claim if succeeds { is_cheapest_fleet(result, tour, passengers) }
+
   drives = tour.days.count(day => day.has_drive)
   if drives == 0 { return [] }
 
   var offers = List<Offer>()
-  for vehicle in tour.vehicles {
+  for index, vehicle in tour.vehicles {
+    invariant offers.map(offer => offer.vehicle) == tour.vehicles[..index]
+    invariant are_priced(offers, tour)
+
     cost = plus(times(vehicle.per_drive, drives), times(vehicle.driver_per_day, tour.days.size))
     offers.push(Offer { vehicle, cost })
   }
 
-  cheapest_mix(offers, passengers).map(offer => offer.vehicle).sorted_by(vehicle => -vehicle.seats)
+  mix = cheapest_mix(offers, passengers)
+  fleet = mix.map(offer => offer.vehicle)
+  prove are_priced(mix, tour)
+  prove fleet_cents(fleet, tour) == cents_of(mix)
+  prove every other: List<Vehicle> {
+    if could_hire(other, tour, passengers) { cents_of(mix) <= fleet_cents(other, tour) }
+  } by {
+    prove can_carry(offers_for(other, offers), offers, passengers) by {
+      same_mix(other, offers, tour)
+    }
+
+    same_mix(other, offers, tour)
+  }
+
+  fleet.sorted_by(vehicle => -vehicle.seats)
+}
+
+spec fn are_priced(offers: [Offer], tour: Tour) -> Bool {
+  every offer in offers { offer.cost.units == tour_cents(offer.vehicle, tour) }
+}
+
+spec fn offers_for(fleet: [Vehicle], offers: [Offer]) -> [Offer] {
+  last = fleet.last() else return []
+  offer = offers.first_where(listed => listed.vehicle == last) else return []
+  offers_for(fleet[..fleet.size - 1], offers) + [offer]
+}
+
+// Any fleet of the tour's vehicles is one of the mixes that `cheapest_mix` considers.
+proof fn same_mix(fleet: [Vehicle], offers: [Offer], tour: Tour) {
+  require offers.map(offer => offer.vehicle) == tour.vehicles and are_priced(offers, tour)
+  require every vehicle in fleet { tour.vehicles.has(vehicle) }
+
+  spec mix = offers_for(fleet, offers)
+  claim mix.size == fleet.size and cents_of(mix) == fleet_cents(fleet, tour)
+  claim can_carry(mix, offers, fleet.sum(vehicle => vehicle.seats - 1))
+
+  if not fleet.is_empty() { same_mix(fleet[..fleet.size - 1], offers, tour) }
 }
 
 spec fn room_in(mix: [Offer]) -> Int { mix.sum(offer => offer.vehicle.seats - 1) }

@@ -1,5 +1,5 @@
 // Works through a tour's days for one party: its staff, seats, beds and pack animals.
-import ./fleet { hire_fleet }
+import ./fleet { hire_fleet, is_cheapest_fleet }
 import ./money { Overflow }
 import ./people { Group, Party }
 import ./rooms {
@@ -18,6 +18,7 @@ pub type Plan {
 }
   claim is_just_enough(@group.guides, @guiding.guests_each, @group.party.guests)
   claim @fleet.size == @group.drivers
+  claim @fleet.is_empty() or @days.any(planned => planned.day.has_drive)
   claim every planned in @days { planned.has_just_enough_animals(@group) }
   claim every planned in @days { planned.provides_for(@group) }
   claim every planned in @days {
@@ -49,6 +50,9 @@ pub fn Plan.new(tour: Tour, party: Party) -> Plan {
   }
 
   claim if succeeds { result.days.map(planned => planned.day) == tour.days }
+  claim if succeeds {
+    is_cheapest_fleet(result.fleet, tour, party.guests + result.group.guides)
+  }
 
   guides = party.guests.ceil_div(tour.guides.guests_each)
   passengers = Size.of(i128(party.guests) + guides) else fail Overflow {}
