@@ -25,11 +25,34 @@ spec fn could_hire(fleet: [Vehicle], tour: Tour, passengers: Int) -> Bool {
     and every vehicle in fleet { tour.vehicles.has(vehicle) }
 }
 
+// No other fleet costs less, and none that costs the same has fewer vehicles.
 pub spec fn is_cheapest_fleet(fleet: [Vehicle], tour: Tour, passengers: Int) -> Bool {
   if not tour.days.any(day => day.has_drive) { return fleet.is_empty() }
 
   could_hire(fleet, tour, passengers) and every other: List<Vehicle> {
-    if could_hire(other, tour, passengers) { fleet_cents(fleet, tour) <= fleet_cents(other, tour) }
+    if could_hire(other, tour, passengers) {
+      (fleet_cents(fleet, tour), fleet.size) <= (fleet_cents(other, tour), other.size)
+    }
+  }
+}
+
+// Without any one of the vehicles, someone would have no seat.
+pub spec fn no_vehicle_is_spare(fleet: [Vehicle], passengers: Int) -> Bool {
+  every vehicle in fleet {
+    fleet.sum(hired => hired.seats - 1) - (vehicle.seats - 1) < passengers
+  }
+}
+
+pub proof fn cheapest_has_no_spare(fleet: List<Vehicle>, tour: Tour, passengers: Int) {
+  require is_cheapest_fleet(fleet, tour, passengers)
+  claim no_vehicle_is_spare(fleet, passengers)
+
+  prove every index, vehicle in fleet {
+    fleet.sum(hired => hired.seats - 1) - (vehicle.seats - 1) < passengers
+  } by {
+    prove tour_cents(vehicle, tour) >= 0
+    prove fleet_cents(fleet.without(index), tour) <= fleet_cents(fleet, tour)
+    prove not could_hire(fleet.without(index), tour, passengers)
   }
 }
 
@@ -62,7 +85,9 @@ pub fn hire_fleet(tour: Tour, passengers: Size) -> List<Vehicle> {
   prove are_priced(mix, tour)
   prove fleet_cents(fleet, tour) == cents_of(mix)
   prove every other: List<Vehicle> {
-    if could_hire(other, tour, passengers) { cents_of(mix) <= fleet_cents(other, tour) }
+    if could_hire(other, tour, passengers) {
+      (cents_of(mix), mix.size) <= (fleet_cents(other, tour), other.size)
+    }
   } by {
     prove can_carry(offers_for(other, offers), offers, passengers) by {
       same_mix(other, offers, tour)
@@ -110,7 +135,9 @@ fn cheapest_mix(offers: [Offer], passengers: Size) -> List<Offer> {
   claim if succeeds { can_carry(result, offers, passengers) }
   claim if succeeds {
     every other: List<Offer> {
-      if can_carry(other, offers, passengers) { cents_of(result) <= cents_of(other) }
+      if can_carry(other, offers, passengers) {
+        (cents_of(result), result.size) <= (cents_of(other), other.size)
+      }
     }
   }
 
@@ -125,6 +152,7 @@ fn cheapest_mix(offers: [Offer], passengers: Size) -> List<Offer> {
   while left > 0 {
     invariant can_carry(mix, offers, passengers - left)
     invariant cents_of(mix) + best[left].cost.units == best[passengers].cost.units
+    invariant mix.size + best[left].vehicles == best[passengers].vehicles
 
     offer = offers[best[left].offer_index]
     mix.push(offer)
@@ -132,7 +160,9 @@ fn cheapest_mix(offers: [Offer], passengers: Size) -> List<Offer> {
   }
 
   prove every other: List<Offer> {
-    if can_carry(other, offers, passengers) { best[passengers].cost.units <= cents_of(other) }
+    if can_carry(other, offers, passengers) {
+      best[passengers].score() <= (cents_of(other), other.size)
+    }
   } by {
     no_mix_is_cheaper(best, offers, other, passengers)
   }
@@ -150,8 +180,7 @@ fn next_choice(best: [Choice], offers: [Offer]) -> Choice {
   for offer_index, offer in offers {
     invariant choices.size == offer_index
     invariant every index, choice in choices {
-      choice.offer_index == index
-        and choice.cost.units == cents_with(offers[index], best.size, best)
+      choice.offer_index == index and choice.score() == score_with(offers[index], best.size, best)
     }
 
     rest = best[offer.leaves(best.size)]
@@ -165,25 +194,30 @@ fn next_choice(best: [Choice], offers: [Offer]) -> Choice {
   choices.min_by(choice => (choice.cost, choice.vehicles)) else panic("there's an offer")
 }
 
-spec fn cents_with(offer: Offer, passengers: Size, best: [Choice]) -> Int {
-  offer.cost.units + best[offer.leaves(passengers)].cost.units
+spec fn Choice.score(self) -> (Int, Int) { (@cost.units, @vehicles) }
+
+spec fn score_with(offer: Offer, passengers: Size, best: [Choice]) -> (Int, Int) {
+  rest = best[offer.leaves(passengers)]
+  (offer.cost.units + rest.cost.units, rest.vehicles + 1)
 }
 
 spec fn is_best(choice: Choice, passengers: Size, best: [Choice], offers: [Offer]) -> Bool {
   choice.offer_index < offers.size
-    and choice.cost.units == cents_with(offers[choice.offer_index], passengers, best)
-    and every offer in offers { choice.cost.units <= cents_with(offer, passengers, best) }
+    and choice.score() == score_with(offers[choice.offer_index], passengers, best)
+    and every offer in offers { choice.score() <= score_with(offer, passengers, best) }
 }
 
 spec fn is_solved(best: [Choice], offers: [Offer]) -> Bool {
   best.size >= 1
-    and best[0].cost == 0
+    and best[0].score() == (0, 0)
     and every passengers in 1..best.size { is_best(best[passengers], passengers, best, offers) }
 }
 
 proof fn no_mix_is_cheaper(best: [Choice], offers: [Offer], mix: [Offer], passengers: Size) {
   require is_solved(best, offers) and passengers < best.size
-  claim if can_carry(mix, offers, passengers) { best[passengers].cost.units <= cents_of(mix) }
+  claim if can_carry(mix, offers, passengers) {
+    best[passengers].score() <= (cents_of(mix), mix.size)
+  }
 
   if mix.last() is some(last) {
     no_mix_is_cheaper(best, offers, mix[..mix.size - 1], last.leaves(passengers))

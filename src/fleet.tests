@@ -34,3 +34,8 @@ test "a tour with no drive hires nothing" {
   tour = druk_path()
   expect names(Tour { ..tour, days: tour.days[2..4] }, 6) == ""
 }
+
+test "a vehicle that costs nothing is still hired only if it's needed" {
+  free = Vehicle { name: "own car", seats: 4, per_drive: 0, driver_per_day: 0 }
+  expect names(Tour { ..druk_path(), vehicles: [free] }, 4) == "own car own car"
+}

@@ -1,5 +1,5 @@
 // Works through a tour's days for one party: its staff, seats, beds and pack animals.
-import ./fleet { hire_fleet, is_cheapest_fleet }
+import ./fleet { cheapest_has_no_spare, hire_fleet, is_cheapest_fleet, no_vehicle_is_spare }
 import ./money { Overflow }
 import ./people { Group, Party }
 import ./rooms {
@@ -19,6 +19,7 @@ pub type Plan {
   claim is_just_enough(@group.guides, @guiding.guests_each, @group.party.guests)
   claim @fleet.size == @group.drivers
   claim @fleet.is_empty() or @days.any(planned => planned.day.has_drive)
+  claim no_vehicle_is_spare(@fleet, @group.party.guests + @group.guides)
   claim every planned in @days { planned.has_just_enough_animals(@group) }
   claim every planned in @days { planned.provides_for(@group) }
   claim every planned in @days {
@@ -57,6 +58,7 @@ pub fn Plan.new(tour: Tour, party: Party) -> Plan {
   guides = party.guests.ceil_div(tour.guides.guests_each)
   passengers = Size.of(i128(party.guests) + guides) else fail Overflow {}
   fleet = hire_fleet(tour, passengers)
+  proof cheapest_has_no_spare(fleet, tour, passengers)
   group = Group { party, guides, drivers: fleet.size }
 
   var days = List<DayPlan>()
