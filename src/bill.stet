@@ -3,7 +3,8 @@ import ./money { Price, plus, times }
 import ./people { Group }
 import ./plan { DayPlan, Plan }
 import ./rooms { RoomKind }
-import ./tour { Fee, Lodging }
+import ./seats { Car }
+import ./tour { Fee, Lodging, Vehicle }
 
 // Drivers' wages count under vehicles, and the staff's beds under rooms.
 pub table Resource | label: Str {
@@ -21,6 +22,7 @@ pub data Item { charge: Charge, quantity: Size, amount: Price }
 pub type Bill { pub readonly items: List<Item> = [], pub readonly total: Price = 0 }
   claim @total == @items.sum(item => item.amount)
   claim every item in @items { item.amount == item.charge.rate * item.quantity }
+  claim every charge: Charge { @items.count(item => item.charge == charge) <= 1 }
 
 pub fn Bill.new(plan: Plan) -> Bill {
   // Nothing that the group uses is left off, or paid for twice.
@@ -29,8 +31,17 @@ pub fn Bill.new(plan: Plan) -> Bill {
       == plan.days.sum(planned => daytime_cents(planned, plan) + night_cents(planned, plan.group))
   }
 
+  // Each thing is billed under its own day, resource, name and rate, and nothing else is billed.
+  claim if succeeds {
+    every charge: Charge { result.quantity_of(charge) == quantity_used(charge, plan) }
+  }
+
   var bill = Bill {}
   for day, planned in plan.days {
+    invariant every charge: Charge {
+      bill.quantity_of(charge) == if charge.day < day { quantity_used(charge, plan) } else { 0 }
+    }
+
     bill.add_daytime(day, planned, plan)
     bill.add_night(day, planned, plan.group)
   }
@@ -56,12 +67,31 @@ fn Bill.add_daytime(edit self, day: Int, planned: DayPlan, plan: Plan) {
     @total.units == old @total.units + daytime_cents(planned, plan)
   }
 
-  for car in planned.cars {
+  claim if succeeds {
+    every charge: Charge {
+      @quantity_of(charge)
+        == (old self).quantity_of(charge)
+          + if charge.day == day { used_by_day(charge, planned, plan) } else { 0 }
+    }
+  }
+
+  for index, car in planned.cars {
+    invariant every charge: Charge {
+      hires = if charge.day == day { hires_in(planned.cars[..index], charge) } else { 0 }
+      @quantity_of(charge) == (old self).quantity_of(charge) + hires
+    }
+
     vehicle = car.vehicle
     @add(Charge { day, resource: :vehicles, what: vehicle.name, rate: vehicle.per_drive }, 1)
   }
 
-  for vehicle in plan.fleet {
+  spec with_hires = self
+  for index, vehicle in plan.fleet {
+    invariant every charge: Charge {
+      wages = if charge.day == day { wages_in(plan.fleet[..index], charge) } else { 0 }
+      @quantity_of(charge) == with_hires.quantity_of(charge) + wages
+    }
+
     @add(Charge { day, resource: :vehicles, what: "driver", rate: vehicle.driver_per_day }, 1)
   }
 
@@ -76,6 +106,14 @@ fn Bill.add_daytime(edit self, day: Int, planned: DayPlan, plan: Plan) {
 fn Bill.add_night(edit self, day: Int, planned: DayPlan, group: Group) {
   claim if succeeds {
     @total.units == old @total.units + night_cents(planned, group)
+  }
+
+  claim if succeeds {
+    every charge: Charge {
+      @quantity_of(charge)
+        == (old self).quantity_of(charge)
+          + if charge.day == day { used_at_night(charge, planned, group) } else { 0 }
+    }
   }
 
   lodging = planned.day.lodging else return
@@ -93,6 +131,13 @@ fn Bill.add_night(edit self, day: Int, planned: DayPlan, group: Group) {
 fn Bill.add(edit self, take charge: Charge, quantity: Size) {
   claim if succeeds {
     @total.units == old (@total.units + charge.rate.units * quantity)
+  }
+
+  claim if succeeds {
+    every other: Charge {
+      @quantity_of(other)
+        == (old self).quantity_of(other) + if other == old charge { quantity } else { 0 }
+    }
   }
 
   amount = times(charge.rate, quantity)
@@ -148,4 +193,63 @@ spec fn night_cents(planned: DayPlan, group: Group) -> Int {
   })
 
   rooms + fees
+}
+
+spec fn Bill.quantity_of(self, charge: Charge) -> Int {
+  @items.sum(item => if item.charge == charge { item.quantity } else { 0 })
+}
+
+// How many of the thing that a charge describes the plan has on the charge's day.
+spec fn quantity_used(charge: Charge, plan: Plan) -> Int {
+  planned = plan.days.get(charge.day) else return 0
+  used_by_day(charge, planned, plan) + used_at_night(charge, planned, plan.group)
+}
+
+spec fn used_by_day(charge: Charge, planned: DayPlan, plan: Plan) -> Int {
+  hires_in(planned.cars, charge)
+    + wages_in(plan.fleet, charge)
+    + (if charge.is_for(:guides, "guide", plan.guiding.per_day) { plan.group.guides } else { 0 })
+    + if planned.day.pack_animals is some(animals)
+        and charge.is_for(:pack_animals, "pack animal", animals.per_day) {
+          planned.animals
+        } else {
+          0
+        }
+}
+
+spec fn hires_in(cars: [Car], charge: Charge) -> Int {
+  cars.count(car => charge.is_for(:vehicles, car.vehicle.name, car.vehicle.per_drive))
+}
+
+spec fn wages_in(fleet: [Vehicle], charge: Charge) -> Int {
+  fleet.count(vehicle => charge.is_for(:vehicles, "driver", vehicle.driver_per_day))
+}
+
+spec fn used_at_night(charge: Charge, planned: DayPlan, group: Group) -> Int {
+  lodging = planned.day.lodging else return 0
+  rooms = planned.rooms.count(room => match room.kind {
+    :single => charge.is_for(:rooms, "single room", lodging.single)
+    :twin => charge.is_for(:rooms, "twin room", lodging.twin)
+    :staff => charge.is_for(:rooms, "staff room", lodging.staff_room)
+  })
+
+  fees = lodging.fees.sum(fee => if charge.is_for(:fees, fee.name, fee.amount) {
+    times_owed(fee, group)
+  } else {
+    0
+  })
+
+  rooms + fees
+}
+
+spec fn times_owed(fee: Fee, group: Group) -> Int {
+  match fee.per {
+    :guest => group.party.guests
+    :person => group.party.guests + group.guides + group.drivers
+    :group => 1
+  }
+}
+
+spec fn Charge.is_for(self, resource: Resource, what: Str, rate: Price) -> Bool {
+  @resource == resource and @what == what and @rate == rate
 }
