@@ -6,6 +6,8 @@ import ./rooms { RoomKind }
 import ./seats { Car }
 import ./tour { Fee, Lodging, Vehicle }
 
+part bill_rules
+
 // Drivers' wages count under vehicles, and the staff's beds under rooms.
 pub table Resource | label: Str {
   rooms            | "rooms"
@@ -36,8 +38,20 @@ pub fn Bill.new(plan: Plan) -> Bill {
     every charge: Charge { result.quantity_of(charge) == quantity_used(charge, plan) }
   }
 
+  claim if succeeds {
+    every resource: Resource {
+      result.cents_under(resource)
+        == plan.days.sum(planned => resource_cents(resource, planned, plan))
+    }
+  }
+
   var bill = Bill {}
   for day, planned in plan.days {
+    invariant every resource: Resource {
+      bill.cents_under(resource)
+        == plan.days[..day].sum(past => resource_cents(resource, past, plan))
+    }
+
     invariant every charge: Charge {
       bill.quantity_of(charge) == if charge.day < day { quantity_used(charge, plan) } else { 0 }
     }
@@ -50,6 +64,8 @@ pub fn Bill.new(plan: Plan) -> Bill {
 }
 
 pub fn Bill.cost_of(self, resource: Resource) -> Price {
+  claim result.units == @cents_under(resource)
+
   @items.filter(item => item.charge.resource == resource).sum(item => item.amount)
 }
 
@@ -75,11 +91,20 @@ fn Bill.add_daytime(edit self, day: Int, planned: DayPlan, plan: Plan) {
     }
   }
 
+  claim if succeeds {
+    every resource: Resource {
+      added = if resource is :rooms | :fees { 0 } else { resource_cents(resource, planned, plan) }
+      @cents_under(resource) == (old self).cents_under(resource) + added
+    }
+  }
+
   for index, car in planned.cars {
     invariant every charge: Charge {
       hires = if charge.day == day { hires_in(planned.cars[..index], charge) } else { 0 }
       @quantity_of(charge) == (old self).quantity_of(charge) + hires
     }
+
+    invariant @grew_only_under(:vehicles, old self)
 
     vehicle = car.vehicle
     @add(Charge { day, resource: :vehicles, what: vehicle.name, rate: vehicle.per_drive }, 1)
@@ -91,6 +116,8 @@ fn Bill.add_daytime(edit self, day: Int, planned: DayPlan, plan: Plan) {
       wages = if charge.day == day { wages_in(plan.fleet[..index], charge) } else { 0 }
       @quantity_of(charge) == with_hires.quantity_of(charge) + wages
     }
+
+    invariant @grew_only_under(:vehicles, old self)
 
     @add(Charge { day, resource: :vehicles, what: "driver", rate: vehicle.driver_per_day }, 1)
   }
@@ -113,6 +140,18 @@ fn Bill.add_night(edit self, day: Int, planned: DayPlan, group: Group) {
       @quantity_of(charge)
         == (old self).quantity_of(charge)
           + if charge.day == day { used_at_night(charge, planned, group) } else { 0 }
+    }
+  }
+
+  claim if succeeds {
+    every resource: Resource {
+      added = match resource {
+        :rooms => room_cents(planned)
+        :fees => fee_cents(planned, group)
+        else => 0
+      }
+
+      @cents_under(resource) == (old self).cents_under(resource) + added
     }
   }
 
@@ -140,6 +179,8 @@ fn Bill.add(edit self, take charge: Charge, quantity: Size) {
     }
   }
 
+  claim if succeeds { @grew_only_under(old charge.resource, old self) }
+
   amount = times(charge.rate, quantity)
   @total = plus(@total, amount)
   if edit @items.last_where(listed => listed.charge == charge) is some(item) {
@@ -164,92 +205,4 @@ fn payers(fee: Fee, group: Group) -> Size {
     :person => group.party.guests + group.guides + group.drivers
     :group => 1
   }
-}
-
-// What the company owes for a day. These share no helper with the code that they check.
-spec fn daytime_cents(planned: DayPlan, plan: Plan) -> Int {
-  planned.cars.sum(car => car.vehicle.per_drive.units)
-    + plan.fleet.sum(vehicle => vehicle.driver_per_day.units)
-    + plan.guiding.per_day.units * plan.group.guides
-    + if planned.day.pack_animals is some(animals) {
-      animals.per_day.units * planned.animals
-    } else {
-      0
-    }
-}
-
-spec fn night_cents(planned: DayPlan, group: Group) -> Int {
-  lodging = planned.day.lodging else return 0
-  rooms = planned.rooms.sum(room => match room.kind {
-    :single => lodging.single.units
-    :twin => lodging.twin.units
-    :staff => lodging.staff_room.units
-  })
-
-  fees = lodging.fees.sum(fee => match fee.per {
-    :guest => fee.amount.units * group.party.guests
-    :person => fee.amount.units * (group.party.guests + group.guides + group.drivers)
-    :group => fee.amount.units
-  })
-
-  rooms + fees
-}
-
-spec fn Bill.quantity_of(self, charge: Charge) -> Int {
-  @items.sum(item => if item.charge == charge { item.quantity } else { 0 })
-}
-
-// How many of the thing that a charge describes the plan has on the charge's day.
-spec fn quantity_used(charge: Charge, plan: Plan) -> Int {
-  planned = plan.days.get(charge.day) else return 0
-  used_by_day(charge, planned, plan) + used_at_night(charge, planned, plan.group)
-}
-
-spec fn used_by_day(charge: Charge, planned: DayPlan, plan: Plan) -> Int {
-  hires_in(planned.cars, charge)
-    + wages_in(plan.fleet, charge)
-    + (if charge.is_for(:guides, "guide", plan.guiding.per_day) { plan.group.guides } else { 0 })
-    + if planned.day.pack_animals is some(animals)
-        and charge.is_for(:pack_animals, "pack animal", animals.per_day) {
-          planned.animals
-        } else {
-          0
-        }
-}
-
-spec fn hires_in(cars: [Car], charge: Charge) -> Int {
-  cars.count(car => charge.is_for(:vehicles, car.vehicle.name, car.vehicle.per_drive))
-}
-
-spec fn wages_in(fleet: [Vehicle], charge: Charge) -> Int {
-  fleet.count(vehicle => charge.is_for(:vehicles, "driver", vehicle.driver_per_day))
-}
-
-spec fn used_at_night(charge: Charge, planned: DayPlan, group: Group) -> Int {
-  lodging = planned.day.lodging else return 0
-  rooms = planned.rooms.count(room => match room.kind {
-    :single => charge.is_for(:rooms, "single room", lodging.single)
-    :twin => charge.is_for(:rooms, "twin room", lodging.twin)
-    :staff => charge.is_for(:rooms, "staff room", lodging.staff_room)
-  })
-
-  fees = lodging.fees.sum(fee => if charge.is_for(:fees, fee.name, fee.amount) {
-    times_owed(fee, group)
-  } else {
-    0
-  })
-
-  rooms + fees
-}
-
-spec fn times_owed(fee: Fee, group: Group) -> Int {
-  match fee.per {
-    :guest => group.party.guests
-    :person => group.party.guests + group.guides + group.drivers
-    :group => 1
-  }
-}
-
-spec fn Charge.is_for(self, resource: Resource, what: Str, rate: Price) -> Bool {
-  @resource == resource and @what == what and @rate == rate
 }
