@@ -45,7 +45,7 @@ spec fn fee_cents(planned: DayPlan, group: Group) -> Int {
   lodging.fees.sum(fee => fee.amount.units * times_owed(fee, group))
 }
 
-spec fn Bill.cents_under(self, resource: Resource) -> Int {
+pub spec fn Bill.cents_under(self, resource: Resource) -> Int {
   @items.sum(item => if item.charge.resource == resource { item.amount.units } else { 0 })
 }
 

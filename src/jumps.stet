@@ -18,8 +18,11 @@ pub fn causes(before: Quote, after: Quote) -> List<Resource> {
           > before.bill.cost_of(resource) * after.guests)
   }
 
-  claim every other in result {
-    rise_in(other, before, after) <= rise_in(result[0], before, after)
+  claim every resource: Resource { result.count_of(resource) <= 1 }
+  claim every index, later in result {
+    every earlier in result[..index] {
+      exact_rise(later, before, after) <= exact_rise(earlier, before, after)
+    }
   }
 
   proof resources_add_up(before.bill)
@@ -28,6 +31,13 @@ pub fn causes(before: Quote, after: Quote) -> List<Resource> {
 
   risen = Resource.all.filter(resource => rise_in(resource, before, after) > 0)
   risen.sorted_by(resource => -rise_in(resource, before, after))
+}
+
+// The rise in cents per traveler, as a fraction over the product of the two sizes. This checks
+// `rise_in`, so it mustn't call it or its helpers.
+spec fn exact_rise(resource: Resource, before: Quote, after: Quote) -> Int {
+  after.bill.cents_under(resource) * before.guests
+    - before.bill.cents_under(resource) * after.guests
 }
 
 // Multiplying each party's cost by the other's size compares costs per traveler with no rounding.

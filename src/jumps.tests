@@ -31,6 +31,13 @@ test "each of the other resources can be behind a jump" {
   expect causes_at(walk(0, lodging: park), 5) == [:fees, :rooms]
 }
 
+test "the rise per traveler decides which resource is first, and a tie goes to the earlier one" {
+  // A fifth guest takes a single room and a second guide. At these rates, both add 6 per traveler.
+  inn = Lodging { name: "inn", twin: 100, single: 80, staff_room: 0, staff_beds: 1 }
+  expect causes_at(walk(40, lodging: inn), 5) == [:rooms, :guides]
+  expect causes_at(walk(40.01, lodging: inn), 5) == [:guides, :rooms]
+}
+
 test "there's no jump if the cost per traveler falls or stays level" {
   expect causes_at(druk_path(), each(2, 3, 8)).is_empty()
   expect causes_at(walk(0), 5).is_empty()
