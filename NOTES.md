@@ -22,5 +22,6 @@
 - Breaking even isn't a loss.
 - A second vehicle or guide isn't a jump if the cost per traveler still falls. The first size in a comparison is never a jump.
 - A jump's resources are listed by their rise per traveler, largest first. Equal rises go in the order rooms, vehicles, guides, pack animals, fees.
+- Beside a jump, things are counted by name for each day, so drivers count together whatever their wages. A change that's the same on several days is listed once.
 - Costs per guest are rounded only to be shown. Losses and jumps are decided on exact amounts.
 - A tour file is refused if it has an unknown field, or gives one name to two vehicles, two lodgings or two fees of the same night.

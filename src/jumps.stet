@@ -1,5 +1,5 @@
 // Finds where a larger party costs more per traveler, and which resources made it so.
-import ./bill { Bill, Charge, Resource, resources_add_up }
+import ./bill { Bill, Resource, resources_add_up }
 import ./money { Price }
 import ./quotes { Quote }
 
@@ -47,25 +47,76 @@ fn rise_in(resource: Resource, before: Quote, after: Quote) -> i128 {
   weighted(after.bill.cost_of(resource), before) - weighted(before.bill.cost_of(resource), after)
 }
 
+// Something that's used on one day. It has no rate, so that drivers on different wages are counted
+// together.
+data Usage { day: Int, what: Text }
+
 // Lists what differs between two bills for one resource. A change on several days is listed once.
 pub fn changes(resource: Resource, before: Bill, after: Bill) -> List<Change> {
+  claim every change in result {
+    change.before != change.after
+      and any usage: Usage { change.describes(usage, resource, before, after) }
+  }
+
+  claim every usage: Usage {
+    if number_billed(before, resource, usage) != number_billed(after, resource, usage) {
+      any change in result { change.describes(usage, resource, before, after) }
+    }
+  }
+
   had = quantities(before, resource)
   has = quantities(after, resource)
+  usages = has.keys() + had.keys()
+  prove every usage: Usage {
+    if has.has(usage) or had.has(usage) { usages.has(usage) }
+  }
+
   var found = List<Change>()
-  for charge in has.keys() + had.keys() {
-    change = Change {
-      what: charge.what,
-      before: had.get(charge) else 0,
-      after: has.get(charge) else 0,
+  for index, usage in usages {
+    invariant every seen in usages[..index] {
+      if number_billed(before, resource, seen) != number_billed(after, resource, seen) {
+        any change in found { change.describes(seen, resource, before, after) }
+      }
     }
 
+    change = Change {
+      what: usage.what,
+      before: had.get(usage) else 0,
+      after: has.get(usage) else 0,
+    }
+
+    prove change.describes(usage, resource, before, after)
     if change.before != change.after { found.push_unique(change) }
   }
 
   found
 }
 
-fn quantities(bill: Bill, resource: Resource) -> Map<Charge, Int> {
-  items = bill.items.filter(item => item.charge.resource == resource)
-  Map.of(items, item => (item.charge, Int(item.quantity)))
+fn quantities(bill: Bill, resource: Resource) -> Map<Usage, Int> {
+  claim every usage: Usage {
+    (result.get(usage) else 0) == number_billed(bill, resource, usage)
+  }
+
+  var totals = Map<Usage, Int>()
+  for item in bill.items {
+    charge = item.charge
+    if charge.resource == resource {
+      totals.get_or_insert(Usage { day: charge.day, what: charge.what }, 0) += item.quantity
+    }
+  }
+
+  totals
+}
+
+spec fn Change.describes(self, usage: Usage, resource: Resource, had: Bill, has: Bill) -> Bool {
+  @what == usage.what
+    and @before == number_billed(had, resource, usage)
+    and @after == number_billed(has, resource, usage)
+}
+
+spec fn number_billed(bill: Bill, resource: Resource, usage: Usage) -> Int {
+  bill.items.sum(item => {
+    is_match = item.charge.day == usage.day and item.charge.what == usage.what
+    if is_match and item.charge.resource == resource { item.quantity } else { 0 }
+  })
 }

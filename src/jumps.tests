@@ -1,6 +1,6 @@
 import ./people { Party }
 import ./samples { druk_path }
-import ./tour { Day, Fee, Guides, Lodging, PackAnimals, Tour }
+import ./tour { Day, Fee, Guides, Lodging, PackAnimals, Tour, Vehicle }
 
 fn quote_for(tour: Tour, guests: Int) -> Quote { Quote.new(tour, Party { guests }) }
 
@@ -49,4 +49,14 @@ test "a vehicle that's swapped for another is two changes" {
     Change { what: "minibus", before: 1, after: 2 },
     Change { what: "SUV", before: 1, after: 0 },
   ]
+}
+
+test "drivers on different wages are counted together" {
+  suv = Vehicle { ..druk_path().vehicles[1], driver_per_day: 20 }
+  tour = Tour { ..druk_path(), vehicles: [druk_path().vehicles[0], suv] }
+  expect changes(:vehicles, quote_for(tour, 6).bill, quote_for(tour, 7).bill)
+    == [Change { what: "SUV", before: 0, after: 1 }, Change { what: "driver", before: 1, after: 2 }]
+
+  swapped = changes(:vehicles, quote_for(tour, 8).bill, quote_for(tour, 9).bill)
+  expect swapped.map(change => change.what) == ["minibus", "SUV"]
 }
