@@ -1,5 +1,6 @@
 // These tests run the real main on a simulated machine.
 import server/scenarios { CommandResult, run_command, start_command, write_file }
+import ./old_pricing { OldPricing }
 
 // A tour that's small enough to cost by hand. The van takes a driver, a guide and six guests.
 const weekend = `
@@ -114,6 +115,15 @@ test "a tour that can't be costed gets a message and no report" with scenarios {
     write_file("x", weekend.replace(`"amount": 100`, `"amount": 90000000000000000`))
     expect run_command("itemize x --guests 2")
       == refused(1, "the numbers are too large to add up exactly")
+  })
+}
+
+test "if the markup falls short for any size, there's no report" with scenarios {
+  with_tool(() => {
+    OldPricing.add_markup.answer_next(200)
+    OldPricing.add_markup.answer_next(231.42)
+    expect run_command("compare tour --from 6 --to 8")
+      == refused(1, "the old markup prices a party of 7 below its cost")
   })
 }
 

@@ -24,6 +24,16 @@ pub fn Quote.new(tour: Tour, party: Party) -> Quote {
   claim if succeeds { result.guests == party.guests }
   claim if succeeds { result.bill == Bill.new(Plan.new(tour, party)) }
 
+  // The prices are Python's own answers, for this tour and this party.
+  claim if succeeds {
+    OldPricing.quote(tour.old_pricing, party.guests) returned result.old_price
+  }
+
+  claim if succeeds {
+    markup = tour.old_pricing.markup_percent
+    OldPricing.add_markup(result.bill.total, party.guests, markup) returned result.new_price
+  }
+
   guests = party.guests
   bill = Bill.new(Plan.new(tour, party))
   new_price = OldPricing.add_markup(bill.total, guests, tour.old_pricing.markup_percent)

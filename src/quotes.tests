@@ -19,6 +19,12 @@ test "breaking even isn't a loss" {
   expect quote.old_margin == 0 and not quote.was_a_loss()
 }
 
+test "one cent short is a loss" {
+  OldPricing.quote.answer_next(Bill.new(Plan.new(druk_path(), Party { guests: 1 })).total - 0.01)
+  quote = Quote.new(druk_path(), Party { guests: 1 })
+  expect quote.old_margin == -0.01 and quote.was_a_loss()
+}
+
 test "a markup that falls short of the cost is refused" {
   OldPricing.add_markup.answer_next(1179.42)
   expect Quote.new(druk_path(), Party { guests: 7 }) fails PricedBelowCost { guests: 7 }
