@@ -14,10 +14,15 @@ data Ride { passengers: Few, hire: Cents, wage: Cents }
 data Inn { twin: Cents, single: Cents, staff_room: Cents, staff_beds: Few, group_fee: Cents }
 data Stage { drive: Bool, trek: Bool, inn: Inn }
 
-// The last stage has no night.
+type Stages = List<Stage> where 1 <= it.size <= 9
+type Rides = List<Ride> where 1 <= it.size <= 4
+
 data Sketch {
-  stages: [Stage; 4],
-  rides: [Ride; 2],
+  stages: Stages,
+  has_last_night: Bool,
+  rides: Rides,
+  // Whether the file lists vehicles with no drive, and pack animals with no trek.
+  lists_unused: Bool,
   guests_per_guide: Few,
   guide_wage: Cents,
   animal_hire: Cents,
@@ -28,6 +33,12 @@ data Sketch {
   person_fee: Cents,
   standard_size: Few,
   markup_percent: u8,
+}
+
+fn Sketch.has_drive(self) -> Bool { @stages.any(stage => stage.drive) }
+
+fn Sketch.nights(self) -> Int {
+  if @has_last_night { @stages.size } else { @stages.size - 1 }
 }
 
 fn decimal(cents: Int) -> Text { "{cents / 100}.{(cents % 100).zero_pad(2)}" }
@@ -68,7 +79,7 @@ fn Sketch.file(self) -> Text {
       ("title", "\"stage {index}\""),
       ("drive", "{stage.drive}"),
       ("trek", "{stage.trek}"),
-      ("night", if index == @stages.size - 1 { "null" } else { name }),
+      ("night", if index < @nights() { name } else { "null" }),
     ]))
   }
 
@@ -83,12 +94,13 @@ fn Sketch.file(self) -> Text {
     ("kg_per_person", "{@person_kg}"),
     ("camp_kg", "{@camp_kg}"),
   ])
+  has_trek = @stages.any(stage => stage.trek)
   object([
     ("name", "\"sketch\""),
     ("old_pricing", old_pricing),
     ("guides", object([("guests_each", "{@guests_per_guide}"), ("per_day", decimal(@guide_wage))])),
-    ("vehicles", array(vehicles)),
-    ("pack_animals", pack_animals),
+    ("vehicles", if @has_drive() or @lists_unused { array(vehicles) } else { "[]" }),
+    ("pack_animals", if has_trek or @lists_unused { pack_animals } else { "null" }),
     ("nightly_fees", array([fee(@guest_fee, "guest"), fee(@person_fee, "person")])),
     ("lodgings", array(lodgings)),
     ("days", array(days)),
@@ -101,32 +113,41 @@ fn fewest(need: Int, each_holds: Int) -> Int {
   count
 }
 
-// Tries every mix, and returns the cheapest one's cost and its number of vehicles.
-fn Sketch.transport(self, passengers: Int) -> (Int, Int) {
-  if not @stages.any(stage => stage.drive) { return (0, 0) }
+// How many of each kind of ride are hired, and what they cost for the whole tour.
+data Mix { counts: List<Int>, cents: Int }
 
-  var mixes = List<(Int, Int)>()
-  for first in 0..=passengers {
-    second = fewest(passengers - first * @rides[0].passengers, @rides[1].passengers)
-    var cents = 0
-    for stage in @stages {
-      cents += first * @rides[0].wage + second * @rides[1].wage
-      if stage.drive { cents += first * @rides[0].hire + second * @rides[1].hire }
+// Lists every mix of the rides from `first` on, with the most of the earlier rides first.
+fn Sketch.mixes(self, first: Int, passengers: Int) -> List<Mix> {
+  ride = @rides[first]
+  each_costs = @stages.sum(stage => ride.wage + if stage.drive { ride.hire } else { 0 })
+  most = fewest(passengers, ride.passengers)
+  if first == @rides.size - 1 { return [Mix { counts: [most], cents: most * each_costs }] }
+
+  var mixes = List<Mix>()
+  for count in reverse 0..most + 1 {
+    for rest in @mixes(first + 1, passengers - count * ride.passengers) {
+      mixes.push(Mix { counts: [count] + rest.counts, cents: count * each_costs + rest.cents })
     }
-
-    mixes.push((cents, first + second))
   }
 
-  mixes.sorted()[0]
+  mixes
+}
+
+fn Sketch.transport(self, passengers: Int) -> Mix {
+  if not @has_drive() { return Mix { counts: [], cents: 0 } }
+
+  mixes = @mixes(0, passengers)
+  mixes.min_by(mix => (mix.cents, mix.counts.sum())) else panic("there's a ride")
 }
 
 // Returns the cost of the rooms, vehicles, guides, pack animals and fees.
 fn Sketch.costs(self, guests: Int, separate: Int) -> List<Int> {
   guides = fewest(guests, @guests_per_guide)
-  (transport, drivers) = @transport(guests + guides)
+  mix = @transport(guests + guides)
+  drivers = mix.counts.sum()
   twins = max(guests - separate, 0) / 2
   var rooms = 0, fees = 0
-  for stage in @stages[..@stages.size - 1] {
+  for stage in @stages[..@nights()] {
     inn = stage.inn
     rooms += twins * inn.twin + (guests - 2 * twins) * inn.single
     rooms += fewest(guides + drivers, inn.staff_beds) * inn.staff_room
@@ -135,7 +156,7 @@ fn Sketch.costs(self, guests: Int, separate: Int) -> List<Int> {
 
   animals = fewest(@camp_kg + (guests + guides) * @person_kg, @animal_kg)
   treks = @stages.count(stage => stage.trek)
-  [rooms, transport, guides * @guide_wage * @stages.size, animals * treks * @animal_hire, fees]
+  [rooms, mix.cents, guides * @guide_wage * @stages.size, animals * treks * @animal_hire, fees]
 }
 
 fn Sketch.price(self, guests: Int, separate: Int) -> Int {
