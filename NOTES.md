@@ -16,7 +16,7 @@
 ## Other rules
 - A guest who is left over after pairing gets a single room, and never shares with staff.
 - Guides and drivers share staff rooms, and a room that's partly filled is paid for in full.
-- One mix of vehicles serves the whole tour. It's chosen by hire and drivers' wages, and a tie goes to fewer vehicles. Drivers' beds and fees are charged, but don't affect the choice.
+- One mix of vehicles serves the whole tour. It's chosen by hire and drivers' wages, and a tie goes to fewer vehicles, and then to the kinds listed first. Drivers' beds and fees are charged, but don't affect the choice.
 - A tour with no drive has no vehicles and no drivers.
 - On a trek, the animals carry for guests and guides, but not for drivers.
 - Breaking even isn't a loss.

@@ -6,18 +6,18 @@ import ./people { Party }
 import ./quotes { Quote }
 import ./tour_file
 
-type Cents = Int where 0 <= it <= 30_000
-type Few = Int where 1 <= it <= 9
-type Kg = Int where 0 <= it <= 40
+pub type Cents = Int where 0 <= it <= 30_000
+pub type Few = Int where 1 <= it <= 9
+pub type Kg = Int where 0 <= it <= 40
 
-data Ride { passengers: Few, hire: Cents, wage: Cents }
-data Inn { twin: Cents, single: Cents, staff_room: Cents, staff_beds: Few, group_fee: Cents }
-data Stage { drive: Bool, trek: Bool, inn: Inn }
+pub data Ride { passengers: Few, hire: Cents, wage: Cents }
+pub data Inn { twin: Cents, single: Cents, staff_room: Cents, staff_beds: Few, group_fee: Cents }
+pub data Stage { drive: Bool, trek: Bool, inn: Inn }
 
-type Stages = List<Stage> where 1 <= it.size <= 9
-type Rides = List<Ride> where 1 <= it.size <= 4
+pub type Stages = List<Stage> where 1 <= it.size <= 9
+pub type Rides = List<Ride> where 1 <= it.size <= 4
 
-data Sketch {
+pub data Sketch {
   stages: Stages,
   has_last_night: Bool,
   rides: Rides,
@@ -37,7 +37,7 @@ data Sketch {
 
 fn Sketch.has_drive(self) -> Bool { @stages.any(stage => stage.drive) }
 
-fn Sketch.nights(self) -> Int {
+pub fn Sketch.nights(self) -> Int {
   if @has_last_night { @stages.size } else { @stages.size - 1 }
 }
 
@@ -54,7 +54,7 @@ fn fee(cents: Int, per: Str) -> Text {
   object([("name", "\"{per} fee\""), ("amount", decimal(cents)), ("per", "\"{per}\"")])
 }
 
-fn Sketch.file(self) -> Text {
+pub fn Sketch.file(self) -> Text {
   var vehicles = List<Text>(), lodgings = List<Text>(), days = List<Text>()
   for index, ride in @rides {
     vehicles.push(object([
@@ -107,14 +107,14 @@ fn Sketch.file(self) -> Text {
   ])
 }
 
-fn fewest(need: Int, each_holds: Int) -> Int {
+pub fn fewest(need: Int, each_holds: Int) -> Int {
   var count = 0
   while count * each_holds < need { count += 1 }
   count
 }
 
 // How many of each kind of ride are hired, and what they cost for the whole tour.
-data Mix { counts: List<Int>, cents: Int }
+pub data Mix { counts: List<Int>, cents: Int }
 
 // Lists every mix of the rides from `first` on, with the most of the earlier rides first.
 fn Sketch.mixes(self, first: Int, passengers: Int) -> List<Mix> {
@@ -133,7 +133,7 @@ fn Sketch.mixes(self, first: Int, passengers: Int) -> List<Mix> {
   mixes
 }
 
-fn Sketch.transport(self, passengers: Int) -> Mix {
+pub fn Sketch.transport(self, passengers: Int) -> Mix {
   if not @has_drive() { return Mix { counts: [], cents: 0 } }
 
   mixes = @mixes(0, passengers)
@@ -141,7 +141,7 @@ fn Sketch.transport(self, passengers: Int) -> Mix {
 }
 
 // Returns the cost of the rooms, vehicles, guides, pack animals and fees.
-fn Sketch.costs(self, guests: Int, separate: Int) -> List<Int> {
+pub fn Sketch.costs(self, guests: Int, separate: Int) -> List<Int> {
   guides = fewest(guests, @guests_per_guide)
   mix = @transport(guests + guides)
   drivers = mix.counts.sum()
@@ -159,7 +159,7 @@ fn Sketch.costs(self, guests: Int, separate: Int) -> List<Int> {
   [rooms, mix.cents, guides * @guide_wage * @stages.size, animals * treks * @animal_hire, fees]
 }
 
-fn Sketch.price(self, guests: Int, separate: Int) -> Int {
+pub fn Sketch.price(self, guests: Int, separate: Int) -> Int {
   marked_up = @costs(guests, separate).sum() * (100 + Int(@markup_percent))
   marked_up.ceil_div(guests * 10_000) * 100
 }

@@ -1,0 +1,157 @@
+// Runs the real main on generated tours, and compares every word that it prints with what the model
+// expects. main.tests checks how the columns are spaced.
+import server/scenarios { run_command }
+import ./main
+import ./model { Few, Sketch, fewest }
+
+// These are in the order of `Sketch.costs`.
+table Account | label: Str {
+  rooms       | "rooms"
+  vehicles    | "vehicles"
+  guides      | "guides"
+  animals     | "pack animals"
+  fees        | "fees"
+}
+
+// `fleet` has an index into the sketch's rides for each vehicle, with the largest first.
+data Outing { guests: Int, separate: Int, guides: Int, fleet: List<Int> }
+
+// A vehicle or a room, and who is in it.
+data Place { name: Text, rate: Int, people: List<Text> }
+
+data Line { account: Account, what: Text, rate: Int, quantity: Int }
+
+fn Sketch.outing(self, guests: Int, separate: Int) -> Outing {
+  guides = fewest(guests, @guests_per_guide)
+  var fleet = List<Int>()
+  for ride, count in @transport(guests + guides).counts { fleet.grow_by(count, ride) }
+  Outing { guests, separate, guides, fleet: fleet.sorted_by(ride => -@rides[ride].passengers) }
+}
+
+fn named(role: Str, count: Int) -> List<Text> {
+  List.filled_by(count, index => "{role} {index + 1}")
+}
+
+fn Sketch.cars(self, outing: Outing, day: Int) -> List<Place> {
+  if not @stages[day].drive { return [] }
+
+  var cars = List<Place>(), waiting = named("guide", outing.guides) + named("guest", outing.guests)
+  for driver, kind in outing.fleet {
+    var people: List<Text> = ["driver {driver + 1}"]
+    for _ in 0..min(@rides[kind].passengers, waiting.size) { people.push(waiting.remove(0)) }
+    cars.push(Place { name: "ride {kind}", rate: @rides[kind].hire, people })
+  }
+
+  cars
+}
+
+fn Sketch.rooms(self, outing: Outing, day: Int) -> List<Place> {
+  if day >= @nights() { return [] }
+
+  inn = @stages[day].inn
+  guests = named("guest", outing.guests)
+  alone = min(outing.separate, outing.guests)
+  staff = named("guide", outing.guides) + named("driver", outing.fleet.size)
+  var rooms =
+    guests[..alone].map(guest => Place { name: "single room", rate: inn.single, people: [guest] })
+  for people in guests[alone..].chunks(2) {
+    rooms.push(
+      if people.size == 2 {
+        Place { name: "twin room", rate: inn.twin, people }
+      } else {
+        Place { name: "single room", rate: inn.single, people }
+      }
+    )
+  }
+
+  for people in staff.chunks(inn.staff_beds) {
+    rooms.push(Place { name: "staff room", rate: inn.staff_room, people })
+  }
+
+  rooms
+}
+
+fn Sketch.lines(self, outing: Outing, day: Int) -> List<Line> {
+  stage = @stages[day]
+  walkers = outing.guests + outing.guides
+  var lines = List<Line>()
+  for car in @cars(outing, day) { tally(edit lines, :vehicles, car.name, car.rate) }
+  for kind in outing.fleet { tally(edit lines, :vehicles, "driver", @rides[kind].wage) }
+  tally(edit lines, :guides, "guide", @guide_wage, outing.guides)
+  if stage.trek {
+    animals = fewest(@camp_kg + walkers * @person_kg, @animal_kg)
+    tally(edit lines, :animals, "pack animal", @animal_hire, animals)
+  }
+
+  for room in @rooms(outing, day) { tally(edit lines, :rooms, room.name, room.rate) }
+  if day < @nights() {
+    tally(edit lines, :fees, "guest fee", @guest_fee, outing.guests)
+    tally(edit lines, :fees, "person fee", @person_fee, walkers + outing.fleet.size)
+    tally(edit lines, :fees, "group fee", stage.inn.group_fee)
+  }
+
+  lines
+}
+
+fn tally(edit lines: List<Line>, account: Account, what: Str, rate: Int, quantity: Int = 1) {
+  if edit lines.first_where(line => line.what == what and line.rate == rate) is some(listed) {
+    listed.quantity += quantity
+  } else {
+    lines.push(Line { account, what, rate, quantity })
+  }
+}
+
+fn money(cents: Int) -> Text {
+  sign = if cents < 0 { "-" } else { "" }
+  "{sign}{(cents.abs() / 100).with_commas()}.{(cents.abs() % 100).zero_pad(2)}"
+}
+
+fn counted(count: Int, noun: Str) -> Text { "{count} {noun}{if count == 1 { "" } else { "s" }}" }
+
+fn Sketch.itemized(self, guests: Int, separate: Int, shows_places: Bool) -> List<Text> {
+  outing = @outing(guests, separate)
+  staff = "{counted(outing.guides, "guide")}, {counted(outing.fleet.size, "driver")}"
+  var report: List<Text> = ["sketch: {counted(guests, "guest")}, {staff}"]
+  for day in 0..@stages.size {
+    night = if day < @nights() { " (night: inn {day})" } else { "" }
+    report.push("Day {day + 1}: stage {day}{night}")
+    for line in @lines(outing, day) {
+      amount = money(line.quantity * line.rate)
+      report.push("{line.what} {line.quantity} x {money(line.rate)} {amount}")
+    }
+
+    if shows_places {
+      places = @cars(outing, day) + @rooms(outing, day)
+      report += places.map(place => "- {place.name}: {place.people.join(", ")}")
+    }
+  }
+
+  costs = @costs(guests, separate)
+  report += Account.all.map(account => "{account.label} {money(costs[Int(account)])}")
+  report + ["Group cost {money(costs.sum())}"]
+}
+
+fn expect_report(sketch: Sketch, command: Str, expected: [Text]) {
+  file = sketch.file()
+  scenarios.run(main.main, autostart: false, files: [("tour", file)], () => {
+    outcome = run_command(command)
+    expect outcome.exit_code == 0 and outcome.stderr == ""
+
+    lines = outcome.stdout.lines().filter(line => not line.is_blank())
+    expect lines.map(line => line.words().list().join(" ")) == expected
+  })
+}
+
+type Guests = Int where 1 <= it <= 20
+
+test "itemize prints the model's items, seats and beds for each day" (
+  sketch: Sketch,
+  guests: Guests,
+  asked: Few?,
+  shows_places: Bool,
+) with scenarios {
+  separate = min(asked else 0, guests)
+  places = if shows_places { "--places" } else { "" }
+  command = "itemize tour --guests {guests} --separate {separate} {places}"
+  expect_report(sketch, command, sketch.itemized(guests, separate, shows_places))
+}
