@@ -131,6 +131,80 @@ fn Sketch.itemized(self, guests: Int, separate: Int, shows_places: Bool) -> List
   report + ["Group cost {money(costs.sum())}"]
 }
 
+fn share(cents: Int, guests: Int) -> Text { money((2 * cents + guests) / (2 * guests)) }
+
+fn Sketch.compared(self, smallest: Int, largest: Int, separate: Int) -> List<Text> {
+  rooms = ", with separate rooms for up to {counted(separate, "guest")}"
+  var report: List<Text> = [
+    "sketch{if separate > 0 { rooms } else { "" }}",
+    "Guests Group cost Per guest Old quote New quote Old margin",
+  ]
+
+  old_price = @price(@standard_size, 0)
+  var losses = List<Text>(), jumps = List<Text>()
+  for guests in smallest..=largest {
+    cost = @costs(guests, separate).sum()
+    margin = old_price * guests - cost
+    prices = "{money(old_price)} {money(@price(guests, separate))}"
+    mark = if margin < 0 { " LOSS" } else { "" }
+    report.push("{guests} {money(cost)} {share(cost, guests)} {prices} {money(margin)}{mark}")
+    if margin < 0 { losses.push("{guests}") }
+    if guests < largest { jumps += @jump_after(guests, separate) }
+  }
+
+  if losses.is_empty() { losses.push("none") }
+  if jumps.is_empty() {
+    jumps.push("The cost per guest never rises between these sizes.")
+  }
+
+  report + ["Sizes quoted at a loss: {losses.join(", ")}"] + jumps
+}
+
+// Returns no lines unless one more guest raises the cost per traveler.
+fn Sketch.jump_after(self, guests: Int, separate: Int) -> List<Text> {
+  next = guests + 1
+  before = @costs(guests, separate)
+  after = @costs(next, separate)
+  rises = List.filled_by(before.size, index => after[index] * guests - before[index] * next)
+  if rises.sum() <= 0 { return [] }
+
+  ranked = Account.all.sorted_by(account => -rises[Int(account)])
+  var section: List<Text> = [
+    "Jump from {guests} to {next} guests: {ranked[0].label}",
+    "new quote {money(@price(guests, separate))} -> {money(@price(next, separate))}",
+  ]
+
+  for account in ranked {
+    index = Int(account)
+    if rises[index] <= 0 { break }
+    shares = "{share(before[index], guests)} -> {share(after[index], next)}"
+    changes = @changes(account, @outing(guests, separate), @outing(next, separate))
+    expect not changes.is_empty()
+    section.push("{account.label} per guest {shares} {changes.join(", ")}")
+  }
+
+  section
+}
+
+fn Sketch.changes(self, account: Account, before: Outing, after: Outing) -> List<Text> {
+  var changes = List<Text>()
+  for outing in [after, before] {
+    for day in 0..@stages.size {
+      for line in @lines(outing, day).filter(listed => listed.account == account) {
+        had = number_of(line.what, @lines(before, day))
+        has = number_of(line.what, @lines(after, day))
+        if had != has { changes.push_unique("{line.what} {had} -> {has}") }
+      }
+    }
+  }
+
+  changes
+}
+
+fn number_of(what: Str, lines: [Line]) -> Int {
+  lines.sum(line => if line.what == what { line.quantity } else { 0 })
+}
+
 fn expect_report(sketch: Sketch, command: Str, expected: [Text]) {
   file = sketch.file()
   scenarios.run(main.main, autostart: false, files: [("tour", file)], () => {
@@ -154,4 +228,16 @@ test "itemize prints the model's items, seats and beds for each day" (
   places = if shows_places { "--places" } else { "" }
   command = "itemize tour --guests {guests} --separate {separate} {places}"
   expect_report(sketch, command, sketch.itemized(guests, separate, shows_places))
+}
+
+test "compare prints the model's quotes, losses, jumps and changes" (
+  sketch: Sketch,
+  smallest: Few,
+  sizes: Guests,
+  asked: Few?,
+) with scenarios {
+  separate = asked else 0
+  largest = smallest + sizes - 1
+  command = "compare tour --from {smallest} --to {largest} --separate {separate}"
+  expect_report(sketch, command, sketch.compared(smallest, largest, separate))
 }
