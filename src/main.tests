@@ -1,4 +1,5 @@
 // These tests run the real main on a simulated machine.
+import glue
 import server/scenarios { CommandResult, run_command, start_command, write_file }
 import ./old_pricing { OldPricing }
 
@@ -124,6 +125,14 @@ test "if the markup falls short for any size, there's no report" with scenarios 
     OldPricing.add_markup.answer_next(231.42)
     expect run_command("compare tour --from 6 --to 8")
       == refused(1, "the old markup prices a party of 7 below its cost")
+  })
+}
+
+test "an exception in Python gets a message and no report" with scenarios {
+  with_tool(() => {
+    OldPricing.quote.answer_next(glue.LibraryError { message: "division by zero" })
+    expect run_command("compare tour")
+      == refused(1, "the old pricing module failed: division by zero")
   })
 }
 

@@ -28,4 +28,9 @@ test "a trek with nothing to carry takes no animals" {
   expect animals_needed(animals, 3) == 0
 }
 
+test "a load that's too large to count is a failure" {
+  animals = PackAnimals { per_day: 1, carries_kg: 1, kg_per_person: Int.max_value(), camp_kg: 0 }
+  expect animals_needed(animals, each(1, 2)) fails Overflow {}
+}
+
 expect plan_for(Int.max_value()) fails Overflow {}

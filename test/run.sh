@@ -39,5 +39,11 @@ test "$itemized" -eq "$compared"
 expect_exit 2 "$PROGRAM" itemize missing --guests 6
 expect_text err 'no such file or folder'
 
+# A report that couldn't be written doesn't count as a success.
+if [ -w /dev/full ]; then
+  expect_exit 3 sh -c '"$PROGRAM" compare tour.json > /dev/full'
+  expect_text err 'the output is incomplete'
+fi
+
 expect_exit 0 "$PROGRAM" --help
 expect_text out usage
