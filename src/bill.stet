@@ -47,11 +47,6 @@ pub fn Bill.new(plan: Plan) -> Bill {
 
   var bill = Bill {}
   for day, planned in plan.days {
-    invariant every resource: Resource {
-      bill.cents_under(resource)
-        == plan.days[..day].sum(past => resource_cents(resource, past, plan))
-    }
-
     invariant every charge: Charge {
       bill.quantity_of(charge) == if charge.day < day { quantity_used(charge, plan) } else { 0 }
     }

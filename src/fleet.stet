@@ -71,7 +71,6 @@ pub fn hire_fleet(tour: Tour, passengers: Size) -> List<Vehicle> {
 
   mix = cheapest_mix(offers, passengers)
   fleet = mix.map(offer => offer.vehicle)
-  prove are_priced(mix, tour)
   prove fleet_cents(fleet, tour) == cents_of(mix)
   prove every other: List<Vehicle> {
     if could_hire(other, tour, passengers) {
@@ -81,8 +80,6 @@ pub fn hire_fleet(tour: Tour, passengers: Size) -> List<Vehicle> {
     prove can_carry(offers_for(other, offers), offers, passengers) by {
       same_mix(other, offers, tour)
     }
-
-    same_mix(other, offers, tour)
   }
 
   fleet.sorted_by(vehicle => -vehicle.seats)

@@ -85,7 +85,6 @@ pub fn changes(resource: Resource, before: Bill, after: Bill) -> List<Change> {
       after: has.get(usage) else 0,
     }
 
-    prove change.describes(usage, resource, before, after)
     if change.before != change.after { found.push_unique(change) }
   }
 

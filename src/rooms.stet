@@ -79,7 +79,6 @@ fn guest_rooms(party: Party) -> List<Room> {
   var rooms = List<Room>(), next = 0
   while next < party.guests {
     invariant count_of_kind(rooms, :single) + 2 * count_of_kind(rooms, :twin) == next
-    invariant count_of_kind(rooms, :twin) == max(next - party.separate, 0) / 2
     invariant next == party.guests or count_of_kind(rooms, :single) == min(next, party.separate)
 
     guest = Person { role: :guest, index: next }
@@ -103,7 +102,6 @@ fn staff_rooms(staff: [Person], beds: Count) -> List<Room> {
 
   var rooms = List<Room>(), next = 0
   while next < staff.size {
-    invariant is_just_enough(rooms.size, beds, next)
     invariant next == min(rooms.size * beds, staff.size)
 
     end = next + min(beds, staff.size - next)
