@@ -4,6 +4,7 @@
 - **Is legacy/tour_pricing.py what the company really runs?** No module came with the spec, so it was written from the spec's one sentence. Its markup is a percentage, rounded up to a whole price per traveler, with no single supplement.
 - **Do drivers stay with the group on days with no drive?** The spec gives every driver a bed each night, so they do: they're paid and lodged for the whole tour, even during a trek. If they're really sent home, such tours cost less than is shown.
 - **Is a jump a rise in the cost per traveler?** It's taken so, since the group's cost rises with almost every guest.
+- **Should drivers' beds and fees count in choosing the vehicles?** They don't now. Two cars are hired if they cost a little less than one van, even if the second driver's room costs more than that saves. So a size can be called a loss when the van would have made a profit.
 
 ## Rules that must always hold
 1. Every traveler, guide and driver has a bed each night.
@@ -11,7 +12,9 @@
 3. Guests who asked for separate rooms are never paired.
 4. The itemized costs add up exactly to the group's cost, and nothing that the group uses is left off.
 5. A size is called a loss exactly when its old quotes bring in less than it costs, and a new quote is never a loss.
-6. Every jump names the resource behind it.
+6. Every jump names the resource behind it, and the largest rise comes first.
+7. No guide, pack animal, room or vehicle is billed that the group could do without, and there are always enough.
+8. Each item is under its own day and resource.
 
 ## Other rules
 - A guest who is left over after pairing gets a single room, and never shares with staff.

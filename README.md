@@ -53,15 +53,31 @@ Start from examples/druk-path.json, whose rates are made up. Amounts are in one 
 
 ## What's proved
 
-Whenever a party is costed:
+The proofs start from a tour that has been read and a party, and stop at the numbers that are handed to the reports. They hold whenever a party is costed, and don't show that it always can be.
+
+**The plan**
 
 - Every traveler, guide and driver has exactly one bed each night, and one seat on each drive. No room or vehicle is overfull, and each vehicle has a driver.
-- A guest who asked for a separate room sleeps alone.
-- The items add up exactly to the group's cost, and so do the five subtotals. That cost is the price of every room, vehicle, driver, guide, animal and fee in the day-by-day plan.
+- A guest who asked for a separate room sleeps alone. The others are all paired, apart from one if their number is odd. The staff take the fewest rooms that hold them.
+- There are enough guides for the guests, and on each trek day enough animals for the load. One fewer of either wouldn't do, and other days have no animals.
+- Of all mixes of the tour's vehicles with enough seats, the one that's billed costs the least in hire and drivers' wages, and a tie goes to fewer vehicles. No vehicle could be left behind. Drivers' beds and fees aren't part of that comparison.
+- A tour with no drive has no vehicles and no drivers.
+
+**The bill**
+
+- Each room, vehicle, driver, guide, animal and fee in the plan is charged once, under its own day, resource, name and rate. Nothing else is charged for.
+- Each of the five subtotals is what the plan spends on that resource.
+- The items add up exactly to the group's cost, and so do the subtotals.
+
+**Quotes and jumps**
+
+- The old quote is Python's answer for this tour's `old_pricing` and this size. The new quote is its answer for this party's cost and size, and this tour's markup. What Python does with them is only tested.
 - A size counts as a loss exactly when its old quotes bring in less than it costs.
-- Every rise in the cost per traveler has at least one resource behind it, and those found are exactly the ones whose own cost per traveler rose.
-- Given each vehicle's cost for the tour, no other mix with enough seats costs less. Working out those costs is only tested.
+- Every rise in the cost per traveler has at least one resource behind it. Those found are exactly the ones whose own cost per traveler rose, each once, from the largest rise to the smallest.
+- The changes found for a resource, such as `driver 1 -> 2`, are exactly the things whose number differs between the two bills on some day, with both numbers.
 
 **Checked on every call:** a new quote covers the group's cost. If Python's markup doesn't, the command stops with an error.
 
-**Only tested:** the Python module and what's passed to it, reading the tour file and the options, the numbers of guides and animals, that no more rooms are taken than needed, which resource an item counts under, which resource is named first, that a valid tour isn't refused, and printing. Generated tours are compared with a plain model in src/model.tests.
+**Only tested:** the Python module and src/old_pricing.py, reading the tour file and the options, that each size asked for is costed and compared with the next, that a valid tour isn't refused, the order of equal rises, which mix is hired when both cost and number of vehicles tie, and printing.
+
+src/model.tests compares the costing with a plain model, on generated tours of 1 to 9 days and up to 4 kinds of vehicle, with or without a last night. src/report_model.tests runs both commands on such tours, and compares every word that they print with the model's.
