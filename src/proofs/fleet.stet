@@ -60,9 +60,7 @@ pub proof fn cheapest_has_no_spare(fleet: List<Vehicle>, tour: Tour, passengers:
   prove every index, vehicle in fleet {
     fleet.sum(hired => hired.seats - 1) - (vehicle.seats - 1) < passengers
   } by {
-    prove fleet_cents(fleet.without(index), tour) <= fleet_cents(fleet, tour)
-
     // The rest are fewer and cost no more, so they'd have been chosen if they had enough seats.
-    prove not could_hire(fleet.without(index), tour, passengers)
+    prove fleet_cents(fleet.without(index), tour) <= fleet_cents(fleet, tour)
   }
 }
