@@ -42,6 +42,14 @@ test "a name can't be used twice" {
   expect refusal_after("campsite", "development") == `two fees at camp are named "development fee"`
 }
 
+test "a name is the same in another case, or with a space at either end" {
+  fee = each("Development Fee", "development fee ", "\u{a0}development fee")
+  expect refusal_after("campsite fee", fee) == "two fees at camp are named \"{fee}\""
+  expect refusal_after("SUV", "Minibus") == `two vehicles are named "Minibus"`
+  expect refusal_after("Thimphu hotel", "camp ") == `two lodgings are named "camp "`
+  expect refusal_after("campsite fee", "development fee 2") == "accepted"
+}
+
 test "a bad value is refused with its place" {
   expect refusal_after(`"seats": 4`, `"seats": 1`)
     == `"vehicles[1].seats": must be at least 2, since the driver takes one`
