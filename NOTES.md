@@ -27,4 +27,4 @@
 - A jump's resources are listed by their rise per traveler, largest first. Equal rises go in the order rooms, vehicles, guides, pack animals, fees.
 - Beside a jump, things are counted by name for each day, so drivers count together whatever their wages. A change that's the same on several days is listed once.
 - Costs per guest are rounded only to be shown. Losses and jumps are decided on exact amounts.
-- A tour file is refused if it has an unknown field, or gives one name to two vehicles, two lodgings or two fees of the same night.
+- A tour file is refused if it has an unknown field, or gives one name to two vehicles, two lodgings or two fees of the same night. Capitals, and spaces at either end, don't make it another name. A day's `night` still has to be spelled exactly as its lodging is.

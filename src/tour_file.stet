@@ -1,5 +1,6 @@
 // Reads a tour from JSON. README.md describes the file.
 import json { Json }
+import unicode
 import ./old_pricing { Terms }
 import ./tour { Day, Fee, Guides, Lodging, Name, PackAnimals, Tour, Vehicle, has_transport }
 
@@ -46,11 +47,9 @@ pub fn parse(source: [u8]) -> Tour {
 fn check_names(what: Str, names: [Name]) {
   var seen = Set<Text>()
   for name in names {
-    if seen.has(name) {
+    if not seen.add(unicode.name_key(name)) {
       fail InvalidTour { reason: "two {what} are named \"{name}\"" }
     }
-
-    seen.add(name)
   }
 }
 

@@ -46,7 +46,7 @@ test "a name is the same in another case, or with a space at either end" {
   fee = each("Development Fee", "development fee ", "\u{a0}development fee")
   expect refusal_after("campsite fee", fee) == "two fees at camp are named \"{fee}\""
   expect refusal_after("SUV", "Minibus") == `two vehicles are named "Minibus"`
-  expect refusal_after("Thimphu hotel", "camp ") == `two lodgings are named "camp "`
+  expect refusal_after("Thimphu hotel", "camp ") == `two lodgings are named "camp"`
   expect refusal_after("campsite fee", "development fee 2") == "accepted"
 }
 
