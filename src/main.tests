@@ -119,6 +119,17 @@ test "a tour that can't be costed gets a message and no report" with scenarios {
   })
 }
 
+test "a vehicle can't be billed as a driver" with scenarios {
+  message = `"vehicles[0].name": can't be "driver", since the drivers' wages have that name`
+  with_tool(() => {
+    write_file("x", weekend.replace("van", each("driver", "Driver ")))
+    expect run_command("compare x") == refused(1, "in the tour file, {message}")
+
+    write_file("x", weekend.replace("van", "van with driver"))
+    expect run_command("compare x").stdout.contains("van with driver 1 -> 2, driver 1 -> 2\n")
+  })
+}
+
 test "if the markup falls short for any size, there's no report" with scenarios {
   with_tool(() => {
     OldPricing.add_markup.answer_next(200)
