@@ -45,7 +45,7 @@ Start from examples/druk-path.json, whose rates are made up. Amounts are in one 
 | `name` | The tour's name. |
 | `old_pricing` | What the older module was given: `standard_size`, that whole group's `standard_cost`, and `markup_percent`. |
 | `guides` | One guide is hired for every `guests_each` guests or fewer, at `per_day`. |
-| `vehicles` | The kinds for hire, each with a `name`, its `seats` including the driver's, `per_drive` for each day with a drive, and `driver_per_day` for every day. Only needed with a drive. |
+| `vehicles` | The kinds for hire, each with a `name` other than "driver", its `seats` including the driver's, `per_drive` for each day with a drive, and `driver_per_day` for every day. Only needed with a drive. |
 | `pack_animals` | An animal costs `per_day`, including its handler, and `carries_kg`. The load is `camp_kg` plus `kg_per_person`. Only needed with a trek. |
 | `nightly_fees` | Fees for every night, or `[]`. Each has a `name`, an `amount`, and is `per` `"guest"`, `"person"` (staff too) or `"group"`. |
 | `lodgings` | Hotels and camps, each with a `name`, the prices of a `twin`, a `single` and a `staff_room`, the `staff_beds` in that room, and any `fees` of its own. Where there are no singles, give the twin's price for both. |

@@ -120,7 +120,7 @@ test "a tour that can't be costed gets a message and no report" with scenarios {
 }
 
 test "a vehicle can't be billed as a driver" with scenarios {
-  message = `"vehicles[0].name": can't be "driver", since the drivers' wages have that name`
+  message = `a vehicle can't be named "driver", as the drivers' wages are`
   with_tool(() => {
     write_file("x", weekend.replace("van", each("driver", "Driver ")))
     expect run_command("compare x") == refused(1, "in the tour file, {message}")

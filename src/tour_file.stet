@@ -23,6 +23,10 @@ pub data InvalidTour { reason: Text }
 pub fn parse(source: [u8]) -> Tour {
   file = json.decode_strict<TourFile>(source) catch e { fail InvalidTour { reason: "{e}" } }
   if file.days.is_empty() { fail InvalidTour { reason: "the tour has no days" } }
+  if file.vehicles.any(vehicle => unicode.name_key(vehicle.name) == "driver") {
+    fail InvalidTour { reason: `a vehicle can't be named "driver", as the drivers' wages are` }
+  }
+
   check_names("vehicles", file.vehicles.map(vehicle => vehicle.name))
   check_names("lodgings", file.lodgings.map(lodging => lodging.name))
   for lodging in file.lodgings {
