@@ -37,6 +37,13 @@ test "single rooms are one item, whether or not their guests asked for them" {
   expect lines_of(bill, 0).has("2 single room 150.00")
 }
 
+test "a month-long tour costs as much as its parts" {
+  party = Party { guests: each(1..=16), separate: 1 }
+  short = Tour { ..druk_path(), days: druk_path().days[..6] }
+  long = Tour { ..short, days: List.filled_by(30, day => short.days[day % 6]) }
+  expect Bill.new(Plan.new(long, party)).total == Bill.new(Plan.new(short, party)).total * 5
+}
+
 test "a total that doesn't fit is a failure" {
   tour = Tour { ..druk_path(), guides: Guides { guests_each: 8, per_day: 90_000_000_000_000_000 } }
   expect Bill.new(Plan.new(tour, Party { guests: 1 })) fails Overflow {}
