@@ -2,9 +2,9 @@
 
 ## Open questions
 - **Is legacy/tour_pricing.py what the company really runs?** No module came with the spec, so it was written from the spec's one sentence. Its markup is a percentage, rounded up to a whole price per traveler, with no single supplement.
-- **Do drivers stay with the group on days with no drive?** The spec gives every driver a bed each night, so they do: they're paid and lodged for the whole tour, even during a trek. If they're really sent home, such tours cost less than is shown.
+- **Do drivers stay with the group on days with no drive?** The spec gives every driver a bed each night, so they do: they're paid and lodged for the whole tour, even during a trek, where they get beds at camp and pay its fees per person, though the animals carry nothing for them. If they're really sent home, such tours cost less than is shown.
 - **Is a jump a rise in the cost per traveler?** It's taken so, since the group's cost rises with almost every guest.
-- **Should drivers' beds and fees count in choosing the vehicles?** They don't now. Two cars are hired if they cost a little less than one van, even if the second driver's room costs more than that saves. So a size can be called a loss when the van would have made a profit.
+- **Should drivers' beds and fees count in choosing the vehicles?** They don't now. Two cars are hired if they cost a little less than one van, even if the second driver's room costs more than that saves. So a size can be called a loss when the van would have made a profit. Add a four-seat taxi to the example, at 45 a drive and 25 a day, and five guests get two taxis and a loss of 28, where the minibus makes 17. The alternative is to hire the mix that makes the whole bill lowest, which is right if the company books that way.
 
 ## Rules that must always hold
 1. Every traveler, guide and driver has a bed each night.
@@ -17,6 +17,7 @@
 8. Each item is under its own day and resource.
 
 ## Other rules
+- Guests who will share are paired, even where two singles cost less than a twin.
 - A guest who is left over after pairing gets a single room, and never shares with staff.
 - Guides and drivers share staff rooms, and a room that's partly filled is paid for in full.
 - One mix of vehicles serves the whole tour. It's chosen by hire and drivers' wages, and a tie goes to fewer vehicles, and then to the kinds listed first. Drivers' beds and fees are charged, but don't affect the choice.

@@ -34,7 +34,7 @@ To see one party's costs day by day:
 
 `--places` adds who sits and sleeps where. In either command, `--separate 2` says that guests 1 and 2 asked for separate rooms.
 
-The exit code is 0 even if losses are found, 1 if the tour can't be costed, 2 for a wrong option or an unreadable file, and 3 if output was lost.
+The exit code is 0 even if losses are found, 1 if the tour can't be costed, 2 for a wrong option, an unreadable file or a missing tour-prices.foreign, and 3 if output was lost. A closed pipe, as after `| head`, gives 141.
 
 ## The tour file
 
@@ -74,7 +74,7 @@ The proofs start from a tour that has been read and a party, and stop at the num
 - The old quote is Python's answer for this tour's `old_pricing` and this size. The new quote is its answer for this party's cost and size, and this tour's markup. What Python does with them is only tested.
 - A size counts as a loss exactly when its old quotes bring in less than it costs.
 - Every rise in the cost per traveler has at least one resource behind it. Those found are exactly the ones whose own cost per traveler rose, each once, from the largest rise to the smallest.
-- The changes found for a resource, such as `driver 1 -> 2`, are exactly the things whose number differs between the two bills on some day, with both numbers.
+- The changes found for a resource, such as `driver 1 -> 2`, are exactly the names whose number differs between the two bills on some day, with both numbers. That two things under one resource never share a name is only tested.
 
 **Checked on every call:** a new quote covers the group's cost. If Python's markup doesn't, the command stops with an error.
 
