@@ -1,9 +1,6 @@
 # Notes
 
 ## Open questions
-- **Is legacy/tour_pricing.py what the company really runs?** No module came with the spec, so it was written from the spec's one sentence. Its markup is a percentage, rounded up to a whole price per traveler, with no single supplement.
-- **Do drivers stay with the group on days with no drive?** The spec gives every driver a bed each night, so they do: they're paid and lodged for the whole tour, even during a trek, where they get beds at camp and pay its fees per person, though the animals carry nothing for them. If they're really sent home, such tours cost less than is shown.
-- **Is a jump a rise in the cost per traveler?** It's taken so, since the group's cost rises with almost every guest.
 - **Should drivers' beds and fees count in choosing the vehicles?** They don't now. Two cars are hired if they cost a little less than one van, even if the second driver's room costs more than that saves. So a size can be called a loss when the van would have made a profit. Add a four-seat taxi to the example, at 45 a drive and 25 a day, and five guests get two taxis and a loss of 28, where the minibus makes 17. The alternative is to hire the mix that makes the whole bill lowest, which is right if the company books that way.
 
 ## Rules that must always hold
@@ -17,14 +14,15 @@
 8. Each item is under its own day and resource.
 
 ## Other rules
+- legacy/tour_pricing.py, as it stands, is the company's real pricing module.
 - Guests who will share are paired, even where two singles cost less than a twin.
 - A guest who is left over after pairing gets a single room, and never shares with staff.
 - Guides and drivers share staff rooms, and a room that's partly filled is paid for in full.
 - One mix of vehicles serves the whole tour. It's chosen by hire and drivers' wages, and a tie goes to fewer vehicles, and then to the kinds listed first. Drivers' beds and fees are charged, but don't affect the choice.
 - A tour with no drive has no vehicles and no drivers.
-- On a trek, the animals carry for guests and guides, but not for drivers.
+- Drivers stay for the whole tour, including a trek. They're paid, lodged and charged fees per person throughout. The animals carry for guests and guides, and nothing for drivers.
 - Breaking even isn't a loss.
-- A second vehicle or guide isn't a jump if the cost per traveler still falls. The first size in a comparison is never a jump.
+- A jump is a rise in the cost per traveler, so a second vehicle or guide isn't one if that cost still falls. The first size in a comparison is never a jump.
 - A jump's resources are listed by their rise per traveler, largest first. Equal rises go in the order rooms, vehicles, guides, pack animals, fees.
 - Beside a jump, things are counted by name for each day, so drivers count together whatever their wages. A change that's the same on several days is listed once.
 - Costs per guest are rounded only to be shown. Losses and jumps are decided on exact amounts.

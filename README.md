@@ -34,6 +34,8 @@ To see one party's costs day by day:
 
 `--places` adds who sits and sleeps where. In either command, `--separate 2` says that guests 1 and 2 asked for separate rooms.
 
+Drivers stay for the whole tour, including a trek. They're paid, lodged and charged fees per person throughout, and the animals carry nothing for them. A company that sends its drivers home will pay less than is shown.
+
 The exit code is 0 even if losses are found, 1 if the tour can't be costed, 2 for a wrong option, an unreadable file or a missing tour-prices.foreign, and 3 if output was lost. A closed pipe, as after `| head`, gives 141.
 
 ## The tour file
