@@ -1,12 +1,13 @@
 // Prices everything that a plan uses.
+import ./fleet { could_hire }
 import ./money { Price, plus, times }
-import ./people { Group }
+import ./people { Group, Party }
 import ./plan { DayPlan, Plan }
 import ./rooms { RoomKind }
 import ./seats { Car }
-import ./tour { Fee, Lodging, Vehicle }
+import ./tour { Fee, Lodging, Tour, Vehicle }
 
-part bill_rules
+part bill_rules, lowest_bill
 
 // Drivers' wages count under vehicles, and the staff's beds under rooms.
 pub table Resource | label: Str {

@@ -22,7 +22,7 @@ spec fn fleet_cents(fleet: [Vehicle], tour: Tour) -> Int {
   fleet.sum(vehicle => tour_cents(vehicle, tour))
 }
 
-spec fn could_hire(fleet: [Vehicle], tour: Tour, passengers: Int) -> Bool {
+pub spec fn could_hire(fleet: [Vehicle], tour: Tour, passengers: Int) -> Bool {
   fleet.sum(vehicle => vehicle.seats - 1) >= passengers
     and every vehicle in fleet { tour.vehicles.has(vehicle) }
 }

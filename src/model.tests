@@ -3,6 +3,7 @@
 import ./bill { Resource }
 import ./jumps
 import ./people { Party }
+import ./plan { Plan }
 import ./quotes { Quote }
 import ./tour_file
 
@@ -11,7 +12,16 @@ pub type Few = Int where 1 <= it <= 9
 pub type Kg = Int where 0 <= it <= 40
 
 pub data Ride { passengers: Few, hire: Cents, wage: Cents }
-pub data Inn { twin: Cents, single: Cents, staff_room: Cents, staff_beds: Few, group_fee: Cents }
+
+pub data Inn {
+  twin: Cents,
+  single: Cents,
+  staff_room: Cents,
+  staff_beds: Few,
+  group_fee: Cents,
+  bed_tax: Cents,  // This is a fee per person.
+}
+
 pub data Stage { drive: Bool, trek: Bool, inn: Inn }
 
 pub type Stages = List<Stage> where 1 <= it.size <= 9
@@ -50,8 +60,8 @@ fn object(fields: [(Str, Text)]) -> Text {
 
 fn array(items: [Text]) -> Text { "[{items.join(", ")}]" }
 
-fn fee(cents: Int, per: Str) -> Text {
-  object([("name", "\"{per} fee\""), ("amount", decimal(cents)), ("per", "\"{per}\"")])
+fn fee(name: Str, cents: Int, per: Str) -> Text {
+  object([("name", "\"{name}\""), ("amount", decimal(cents)), ("per", "\"{per}\"")])
 }
 
 pub fn Sketch.file(self) -> Text {
@@ -73,7 +83,13 @@ pub fn Sketch.file(self) -> Text {
       ("single", decimal(stage.inn.single)),
       ("staff_room", decimal(stage.inn.staff_room)),
       ("staff_beds", "{stage.inn.staff_beds}"),
-      ("fees", array([fee(stage.inn.group_fee, "group")])),
+      (
+        "fees",
+        array([
+          fee("group fee", stage.inn.group_fee, "group"),
+          fee("bed tax", stage.inn.bed_tax, "person"),
+        ]),
+      ),
     ]))
     days.push(object([
       ("title", "\"stage {index}\""),
@@ -101,7 +117,10 @@ pub fn Sketch.file(self) -> Text {
     ("guides", object([("guests_each", "{@guests_per_guide}"), ("per_day", decimal(@guide_wage))])),
     ("vehicles", if @has_drive() or @lists_unused { array(vehicles) } else { "[]" }),
     ("pack_animals", if has_trek or @lists_unused { pack_animals } else { "null" }),
-    ("nightly_fees", array([fee(@guest_fee, "guest"), fee(@person_fee, "person")])),
+    (
+      "nightly_fees",
+      array([fee("guest fee", @guest_fee, "guest"), fee("person fee", @person_fee, "person")]),
+    ),
     ("lodgings", array(lodgings)),
     ("days", array(days)),
   ])
@@ -133,17 +152,22 @@ fn Sketch.mixes(self, first: Int, passengers: Int) -> List<Mix> {
   mixes
 }
 
-pub fn Sketch.transport(self, passengers: Int) -> Mix {
+// Costs the whole tour with every mix. Of those that tie on both counts, `min_by` takes the first.
+pub fn Sketch.transport(self, guests: Int, separate: Int) -> Mix {
   if not @has_drive() { return Mix { counts: [], cents: 0 } }
 
-  mixes = @mixes(0, passengers)
-  mixes.min_by(mix => (mix.cents, mix.counts.sum())) else panic("there's a ride")
+  mixes = @mixes(0, guests + fewest(guests, @guests_per_guide))
+  mixes.min_by(mix => (@costs_with(mix, guests, separate).sum(), mix.counts.sum()))
+    else panic("there's a ride")
 }
 
 // Returns the cost of the rooms, vehicles, guides, pack animals and fees.
 pub fn Sketch.costs(self, guests: Int, separate: Int) -> List<Int> {
+  @costs_with(@transport(guests, separate), guests, separate)
+}
+
+fn Sketch.costs_with(self, mix: Mix, guests: Int, separate: Int) -> List<Int> {
   guides = fewest(guests, @guests_per_guide)
-  mix = @transport(guests + guides)
   drivers = mix.counts.sum()
   twins = max(guests - separate, 0) / 2
   var rooms = 0, fees = 0
@@ -151,7 +175,8 @@ pub fn Sketch.costs(self, guests: Int, separate: Int) -> List<Int> {
     inn = stage.inn
     rooms += twins * inn.twin + (guests - 2 * twins) * inn.single
     rooms += fewest(guides + drivers, inn.staff_beds) * inn.staff_room
-    fees += guests * @guest_fee + (guests + guides + drivers) * @person_fee + inn.group_fee
+    fees += guests * @guest_fee + inn.group_fee
+    fees += (guests + guides + drivers) * (@person_fee + inn.bed_tax)
   }
 
   animals = fewest(@camp_kg + (guests + guides) * @person_kg, @animal_kg)
@@ -188,5 +213,32 @@ test "costs, quotes, losses and jumps match the model" (sketch: Sketch, asked: F
     }
 
     expect causes.map(resource => rises[Int(resource)]) == expected
+  }
+}
+
+// With every price that bears on the choice at 0, 1 or 2 cents, many mixes tie.
+fn with_ties(take sketch: Sketch) -> Sketch {
+  sketch.person_fee %= 3
+  for edit ride in sketch.rides {
+    ride.hire %= 3
+    ride.wage %= 3
+  }
+
+  for edit stage in sketch.stages {
+    stage.inn.staff_room %= 3
+    stage.inn.bed_tax %= 3
+  }
+
+  sketch
+}
+
+test "ties are settled as in the model" (drawn: Sketch) {
+  sketch = with_ties(drawn)
+  tour = tour_file.parse(sketch.file())
+  for guests in 1..=12 {
+    fleet = Plan.new(tour, Party { guests }).fleet
+    for kind, count in sketch.transport(guests, 0).counts {
+      expect fleet.count(vehicle => vehicle.name == "ride {kind}") == count
+    }
   }
 }

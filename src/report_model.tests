@@ -24,7 +24,7 @@ data Line { account: Account, what: Text, rate: Int, quantity: Int }
 fn Sketch.outing(self, guests: Int, separate: Int) -> Outing {
   guides = fewest(guests, @guests_per_guide)
   var fleet = List<Int>()
-  for ride, count in @transport(guests + guides).counts { fleet.grow_by(count, ride) }
+  for ride, count in @transport(guests, separate).counts { fleet.grow_by(count, ride) }
   Outing { guests, separate, guides, fleet: fleet.sorted_by(ride => -@rides[ride].passengers) }
 }
 
@@ -88,6 +88,7 @@ fn Sketch.lines(self, outing: Outing, day: Int) -> List<Line> {
     tally(edit lines, :fees, "guest fee", @guest_fee, outing.guests)
     tally(edit lines, :fees, "person fee", @person_fee, walkers + outing.fleet.size)
     tally(edit lines, :fees, "group fee", stage.inn.group_fee)
+    tally(edit lines, :fees, "bed tax", stage.inn.bed_tax, walkers + outing.fleet.size)
   }
 
   lines
