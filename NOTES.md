@@ -1,7 +1,7 @@
 # Notes
 
 ## Open questions
-- **Should drivers' beds and fees count in choosing the vehicles?** They don't now. Two cars are hired if they cost a little less than one van, even if the second driver's room costs more than that saves. So a size can be called a loss when the van would have made a profit. Add a four-seat taxi to the example, at 45 a drive and 25 a day, and five guests get two taxis and a loss of 28, where the minibus makes 17. The alternative is to hire the mix that makes the whole bill lowest, which is right if the company books that way.
+None.
 
 ## Rules that must always hold
 1. Every traveler, guide and driver has a bed each night.
@@ -12,13 +12,16 @@
 6. Every jump names the resource behind it, and the largest rise comes first.
 7. No guide, pack animal, room or vehicle is billed that the group could do without, and there are always enough.
 8. Each item is under its own day and resource.
+9. No other mix of the tour's vehicles that seats everyone would give the party a lower group cost.
+10. Listing one more kind of vehicle never raises any party's cost.
 
 ## Other rules
 - legacy/tour_pricing.py, as it stands, is the company's real pricing module.
 - Guests who will share are paired, even where two singles cost less than a twin.
 - A guest who is left over after pairing gets a single room, and never shares with staff.
 - Guides and drivers share staff rooms, and a room that's partly filled is paid for in full.
-- One mix of vehicles serves the whole tour. It's chosen by hire and drivers' wages, and a tie goes to fewer vehicles, and then to the kinds listed first. Drivers' beds and fees are charged, but don't affect the choice.
+- One mix of vehicles serves the whole tour. It's the one that makes the whole bill lowest, counting hire, drivers' wages, each night's staff rooms and every fee per person. A driver who takes a spare bed in a staff room adds nothing for it.
+- A tie between mixes goes to fewer vehicles, and then to the mix with the most of the kind listed first, then of the second, and so on.
 - A tour with no drive has no vehicles and no drivers.
 - Drivers stay for the whole tour, including a trek. They're paid, lodged and charged fees per person throughout. The animals carry for guests and guides, and nothing for drivers.
 - Breaking even isn't a loss.

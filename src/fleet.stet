@@ -1,14 +1,16 @@
-// Chooses the cheapest mix of vehicles that has room for a number of passengers.
-import ./money { Price, plus, times }
-import ./tour { Count, Tour, Vehicle }
+// Chooses the mix of vehicles that seats a number of passengers and makes the whole bill lowest.
+import ./tour { Count, Day, Tour, Vehicle }
 
 part proofs/fleet
 
-// A vehicle, with the cost of its hire and its driver's wages for the whole tour.
-data Offer { vehicle: Vehicle, cost: Price }
+// This is wider than a Price, so that a mix that's too dear to bill just loses to the others.
+type Cents = i128
 
-// The best fleet for some number of passengers: one offer, and the best fleet for those it leaves.
-data Choice { cost: Price, vehicles: Size, offer_index: Size }
+// A vehicle, with the cost of its hire and its driver's wages for the whole tour.
+data Offer { vehicle: Vehicle, cost: Cents }
+
+// A fleet for some number of passengers: one offer, and one of the choices for those it leaves.
+data Choice { cost: Cents, vehicles: Size, offer_index: Size, rest_index: Size }
 
 pub fn passenger_seats(vehicle: Vehicle) -> Count { vehicle.seats - 1 }
 
@@ -22,18 +24,35 @@ spec fn fleet_cents(fleet: [Vehicle], tour: Tour) -> Int {
   fleet.sum(vehicle => tour_cents(vehicle, tour))
 }
 
+// What the staff's rooms and fees cost on one day.
+spec fn staff_night_cents(day: Day, staff: Int) -> Int {
+  lodging = day.lodging else return 0
+  lodging.staff_room.units * staff.ceil_div(lodging.staff_beds)
+    + lodging.fees.sum(fee => if fee.per is :person { fee.amount.units * staff } else { 0 })
+}
+
+spec fn staff_cents(tour: Tour, staff: Int) -> Int {
+  tour.days.sum(day => staff_night_cents(day, staff))
+}
+
+// All of the bill that depends on the fleet. Guides are included because they share with drivers.
+spec fn cents_at_stake(fleet: [Vehicle], tour: Tour, guides: Int) -> Int {
+  fleet_cents(fleet, tour) + staff_cents(tour, guides + fleet.size)
+}
+
 pub spec fn could_hire(fleet: [Vehicle], tour: Tour, passengers: Int) -> Bool {
   fleet.sum(vehicle => vehicle.seats - 1) >= passengers
     and every vehicle in fleet { tour.vehicles.has(vehicle) }
 }
 
 // No other fleet costs less, and none that costs the same has fewer vehicles.
-pub spec fn is_cheapest_fleet(fleet: [Vehicle], tour: Tour, passengers: Int) -> Bool {
+pub spec fn is_cheapest_fleet(fleet: [Vehicle], tour: Tour, passengers: Int, guides: Int) -> Bool {
   if not tour.days.any(day => day.has_drive) { return fleet.is_empty() }
 
   could_hire(fleet, tour, passengers) and every other: List<Vehicle> {
     if could_hire(other, tour, passengers) {
-      (fleet_cents(fleet, tour), fleet.size) <= (fleet_cents(other, tour), other.size)
+      (cents_at_stake(fleet, tour, guides), fleet.size)
+        <= (cents_at_stake(other, tour, guides), other.size)
     }
   }
 }
@@ -46,7 +65,8 @@ pub spec fn no_vehicle_is_spare(fleet: [Vehicle], passengers: Int) -> Bool {
 }
 
 // The same vehicles and drivers stay with the group for the whole tour. The largest come first.
-pub fn hire_fleet(tour: Tour, passengers: Size) -> List<Vehicle> {
+// The passengers include the guides.
+pub fn hire_fleet(tour: Tour, passengers: Size, guides: Size) -> List<Vehicle> {
   claim if succeeds and tour.days.any(day => day.has_drive) {
     result.sum(vehicle => passenger_seats(vehicle)) >= passengers
   }
@@ -55,7 +75,7 @@ pub fn hire_fleet(tour: Tour, passengers: Size) -> List<Vehicle> {
     every vehicle in result { tour.vehicles.has(vehicle) }
   }
 
-  claim if succeeds { is_cheapest_fleet(result, tour, passengers) }
+  claim if succeeds { is_cheapest_fleet(result, tour, passengers, guides) }
 
   drives = tour.days.count(day => day.has_drive)
   if drives == 0 { return [] }
@@ -65,16 +85,18 @@ pub fn hire_fleet(tour: Tour, passengers: Size) -> List<Vehicle> {
     invariant offers.map(offer => offer.vehicle) == tour.vehicles[..index]
     invariant are_priced(offers, tour)
 
-    cost = plus(times(vehicle.per_drive, drives), times(vehicle.driver_per_day, tour.days.size))
+    cost =
+      i128(vehicle.per_drive.units) * drives + i128(vehicle.driver_per_day.units) * tour.days.size
     offers.push(Offer { vehicle, cost })
   }
 
-  mix = cheapest_mix(offers, passengers)
+  mix = cheapest_mix(offers, passengers, tour, guides)
   fleet = mix.map(offer => offer.vehicle)
   prove fleet_cents(fleet, tour) == cents_of(mix)
   prove every other: List<Vehicle> {
     if could_hire(other, tour, passengers) {
-      (cents_of(mix), mix.size) <= (fleet_cents(other, tour), other.size)
+      score(cents_of(mix), mix.size, tour, guides)
+        <= (cents_at_stake(other, tour, guides), other.size)
     }
   } by {
     prove can_carry(offers_for(other, offers), offers, passengers) by {
@@ -86,7 +108,7 @@ pub fn hire_fleet(tour: Tour, passengers: Size) -> List<Vehicle> {
 }
 
 spec fn room_in(mix: [Offer]) -> Int { mix.sum(offer => offer.vehicle.seats - 1) }
-spec fn cents_of(mix: [Offer]) -> Int { mix.sum(offer => offer.cost.units) }
+spec fn cents_of(mix: [Offer]) -> Int { mix.sum(offer => offer.cost) }
 
 spec fn can_carry(mix: [Offer], offers: [Offer], passengers: Int) -> Bool {
   room_in(mix) >= passengers and every offer in mix { offers.has(offer) }
@@ -94,66 +116,76 @@ spec fn can_carry(mix: [Offer], offers: [Offer], passengers: Int) -> Bool {
 
 fn Offer.leaves(self, passengers: Size) -> Size { max(passengers - passenger_seats(@vehicle), 0) }
 
-fn cheapest_mix(offers: [Offer], passengers: Size) -> List<Offer> {
+// Staff rooms are paid for whole, so a driver has no cost of their own that an offer could include.
+// Beds and fees are added last, to each fleet that could still be the cheapest.
+fn cheapest_mix(offers: [Offer], passengers: Size, tour: Tour, guides: Size) -> List<Offer> {
   require not offers.is_empty()
-  claim if succeeds { can_carry(result, offers, passengers) }
-  claim if succeeds {
-    every other: List<Offer> {
-      if can_carry(other, offers, passengers) {
-        (cents_of(result), result.size) <= (cents_of(other), other.size)
-      }
+  claim can_carry(result, offers, passengers)
+  claim every other: List<Offer> {
+    if can_carry(other, offers, passengers) {
+      score(cents_of(result), result.size, tour, guides)
+        <= score(cents_of(other), other.size, tour, guides)
     }
   }
 
-  var best: List<Choice> = [Choice { cost: 0, vehicles: 0, offer_index: 0 }]
-  while best.size <= passengers {
-    invariant is_solved(best, offers)
+  var best: List<List<Choice>> = [[Choice { cost: 0, vehicles: 0, offer_index: 0, rest_index: 0 }]]
+  while best.size <= passengers { best.push(unbeaten(next_choices(best, offers))) }
 
-    best.push(next_choice(best, offers))
-  }
+  cheapest = best[passengers].min_by(choice => {
+    (choice.cost + staff_cost(tour, guides + choice.vehicles), choice.vehicles)
+  }) else panic("there's an offer")
 
-  var mix = List<Offer>(), left = passengers
+  var mix = List<Offer>(), left = passengers, rest = cheapest
   while left > 0 {
-    invariant can_carry(mix, offers, passengers - left)
-    invariant cents_of(mix) + best[left].cost.units == best[passengers].cost.units
-    invariant mix.size + best[left].vehicles == best[passengers].vehicles
-
-    offer = offers[best[left].offer_index]
+    offer = offers[rest.offer_index]
     mix.push(offer)
     left = offer.leaves(left)
-  }
-
-  prove every other: List<Offer> {
-    if can_carry(other, offers, passengers) {
-      best[passengers].score() <= (cents_of(other), other.size)
-    }
-  } by {
-    no_mix_is_cheaper(best, offers, other, passengers)
+    rest = best[left][rest.rest_index]
   }
 
   mix
 }
 
-// Given the best fleet for each smaller number, returns the one for `best.size` passengers. A tie
-// goes to fewer vehicles, since each driver needs a bed.
-fn next_choice(best: [Choice], offers: [Offer]) -> Choice {
-  require not best.is_empty() and not offers.is_empty()
-  claim if succeeds { is_best(result, best.size, best, offers) }
+// Given the best fleets for each smaller number, returns each way to add a vehicle to one of them
+// and seat `best.size` passengers, in the order of the offers.
+fn next_choices(best: [List<Choice>], offers: [Offer]) -> List<Choice> {
+  require not best.is_empty()
 
   var choices = List<Choice>()
   for offer_index, offer in offers {
-    invariant choices.size == offer_index
-    invariant every index, choice in choices {
-      choice.offer_index == index and choice.score() == score_with(offers[index], best.size, best)
+    for rest_index, rest in best[offer.leaves(best.size)] {
+      cost = offer.cost + rest.cost
+      choices.push(Choice { cost, vehicles: rest.vehicles + 1, offer_index, rest_index })
     }
-
-    rest = best[offer.leaves(best.size)]
-    choices.push(Choice {
-      cost: plus(offer.cost, rest.cost),
-      vehicles: rest.vehicles + 1,
-      offer_index,
-    })
   }
 
-  choices.min_by(choice => (choice.cost, choice.vehicles)) else panic("there's an offer")
+  choices
+}
+
+// Drops each choice that another beats or equals in both cost and vehicles, since fewer drivers
+// never cost more to lodge. Of equal choices the first stays, which favors the kinds listed first.
+fn unbeaten(choices: [Choice]) -> List<Choice> {
+  var kept = List<Choice>()
+  for choice in choices.sorted_by(choice => (choice.vehicles, choice.cost)) {
+    if kept.last() is some(last) and last.cost <= choice.cost { continue }
+    kept.push(choice)
+  }
+
+  kept
+}
+
+// What the rooms and fees of that many guides and drivers cost for the whole tour.
+fn staff_cost(tour: Tour, staff: Size) -> Cents {
+  claim result == staff_cents(tour, staff)
+
+  var cost: Cents = 0
+  for day in tour.days {
+    lodging = day.lodging else continue
+    cost += i128(lodging.staff_room.units) * staff.ceil_div(lodging.staff_beds)
+    for fee in lodging.fees {
+      if fee.per is :person { cost += i128(fee.amount.units) * staff }
+    }
+  }
+
+  cost
 }

@@ -1,7 +1,8 @@
+import ./money { Price }
 import ./samples { druk_path }
 
 fn names(tour: Tour, passengers: Size) -> Text {
-  hire_fleet(tour, passengers).map(vehicle => Text(vehicle.name)).join(" ")
+  hire_fleet(tour, passengers, guides: 1).map(vehicle => Text(vehicle.name)).join(" ")
 }
 
 test "the driver takes one of the seats" {
@@ -12,6 +13,7 @@ test "the driver takes one of the seats" {
   expect names(tour, 11) == "minibus minibus"
 }
 
+// Two cars' second driver needs another staff room on five nights, which costs 70, or 14 a drive.
 fn with_van_at(per_drive: Price, driver_per_day: Price) -> Tour {
   car = Vehicle { name: "car", seats: 4, per_drive: 50, driver_per_day }
   van = Vehicle { name: "van", seats: 7, per_drive, driver_per_day }
@@ -19,16 +21,16 @@ fn with_van_at(per_drive: Price, driver_per_day: Price) -> Tour {
 }
 
 test "two small vehicles are hired if they cost less than a large one" {
-  expect names(with_van_at(101, 0), 6) == "car car"
+  expect names(with_van_at(115, 0), 6) == "car car"
 }
 
 test "a second driver's wages count for every day, and the hire only for the drives" {
-  // With 5 drives in 7 days, two cars cost 640, and the van 635 and then 645.
-  expect names(with_van_at(113, 10), 6) == "van"
-  expect names(with_van_at(115, 10), 6) == "car car"
+  // With 5 drives in 7 days, two cars cost 710 with those rooms, and the van 705 and then 715.
+  expect names(with_van_at(127, 10), 6) == "van"
+  expect names(with_van_at(129, 10), 6) == "car car"
 }
 
-test "a tie goes to fewer vehicles" { expect names(with_van_at(100, 0), 6) == "van" }
+test "a tie goes to fewer vehicles" { expect names(with_van_at(114, 0), 6) == "van" }
 
 test "a tour with no drive hires nothing" {
   tour = druk_path()
@@ -38,4 +40,17 @@ test "a tour with no drive hires nothing" {
 test "a vehicle that costs nothing is still hired only if it's needed" {
   free = Vehicle { name: "own car", seats: 4, per_drive: 0, driver_per_day: 0 }
   expect names(Tour { ..druk_path(), vehicles: [free] }, 4) == "own car own car"
+}
+
+test "listing a vehicle that's too dear to add up changes nothing" {
+  dear: Price = 90_000_000_000_000_000
+  jet = Vehicle { name: "jet", seats: 20, per_drive: dear, driver_per_day: dear }
+  tour = druk_path()
+  expect names(Tour { ..tour, vehicles: tour.vehicles + [jet] }, 8) == "minibus SUV"
+}
+
+test "a mix whose staff rooms are too dear to add up just isn't hired" {
+  var tour = with_van_at(115, 0)
+  if edit tour.days[0].lodging is some(lodging) { lodging.staff_room = 50_000_000_000_000_000 }
+  expect names(tour, 6) == "van"
 }

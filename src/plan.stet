@@ -52,13 +52,13 @@ pub fn Plan.new(tour: Tour, party: Party) -> Plan {
 
   claim if succeeds { result.days.map(planned => planned.day) == tour.days }
   claim if succeeds {
-    is_cheapest_fleet(result.fleet, tour, party.guests + result.group.guides)
+    is_cheapest_fleet(result.fleet, tour, party.guests + result.group.guides, result.group.guides)
   }
 
   guides = party.guests.ceil_div(tour.guides.guests_each)
   passengers = Size.of(i128(party.guests) + guides) else fail Overflow {}
-  fleet = hire_fleet(tour, passengers)
-  proof cheapest_has_no_spare(fleet, tour, passengers)
+  fleet = hire_fleet(tour, passengers, guides)
+  proof cheapest_has_no_spare(fleet, tour, passengers, guides)
   group = Group { party, guides, drivers: fleet.size }
 
   var days = List<DayPlan>()

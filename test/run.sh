@@ -36,6 +36,12 @@ expect_exit 0 "$PROGRAM" itemize tour.json --guests 1000 --separate 3
 itemized=$(tr -d ,. < out | awk '/[0-9] x / { cents += $NF } END { print cents }')
 test "$itemized" -eq "$compared"
 
+# Choosing takes longest when a small vehicle costs less per seat in hire and wages. With the
+# drivers' beds it costs more here, so the 2,250 passengers get 321 minibuses and one SUV.
+sed 's/"per_drive": 95/"per_drive": 35/' tour.json > cheap-suv.json
+expect_exit 0 "$PROGRAM" itemize cheap-suv.json --guests 2000
+expect_text out '2,000 guests, 250 guides, 322 drivers'
+
 expect_exit 2 "$PROGRAM" itemize missing --guests 6
 expect_text err 'no such file or folder'
 
