@@ -4,7 +4,7 @@ import ./tour { Count, Day, Tour, Vehicle }
 part proofs/fleet
 
 // This is wider than a Price, so that a mix that's too dear to bill just loses to the others.
-type Cents = i128
+type Cents = i128 where it >= 0
 
 // A vehicle, with the cost of its hire and its driver's wages for the whole tour.
 data Offer { vehicle: Vehicle, cost: Cents }
@@ -129,7 +129,11 @@ fn cheapest_mix(offers: [Offer], passengers: Size, tour: Tour, guides: Size) -> 
   }
 
   var best: List<List<Choice>> = [[Choice { cost: 0, vehicles: 0, offer_index: 0, rest_index: 0 }]]
-  while best.size <= passengers { best.push(unbeaten(next_choices(best, offers))) }
+  while best.size <= passengers {
+    invariant is_solved(best, offers)
+
+    best.push(unbeaten(next_choices(best, offers)))
+  }
 
   cheapest = best[passengers].min_by(choice => {
     (choice.cost + staff_cost(tour, guides + choice.vehicles), choice.vehicles)
@@ -137,10 +141,31 @@ fn cheapest_mix(offers: [Offer], passengers: Size, tour: Tour, guides: Size) -> 
 
   var mix = List<Offer>(), left = passengers, rest = cheapest
   while left > 0 {
+    invariant best[left].has(rest)
+    invariant can_carry(mix, offers, passengers - left)
+    invariant cents_of(mix) + rest.cost == cheapest.cost
+    invariant mix.size + rest.vehicles == cheapest.vehicles
+
     offer = offers[rest.offer_index]
     mix.push(offer)
     left = offer.leaves(left)
     rest = best[left][rest.rest_index]
+  }
+
+  prove every other: List<Offer> {
+    if can_carry(other, offers, passengers) {
+      score(cheapest.cost, cheapest.vehicles, tour, guides)
+        <= score(cents_of(other), other.size, tour, guides)
+    }
+  } by {
+    no_mix_is_better(best, offers, other, passengers)
+    prove every choice in best[passengers] {
+      if choice.vehicles <= other.size {
+        staff_cents(tour, guides + choice.vehicles) <= staff_cents(tour, guides + other.size)
+      }
+    } by {
+      fewer_staff_cost_no_more(tour, guides + choice.vehicles, guides + other.size)
+    }
   }
 
   mix
@@ -150,10 +175,22 @@ fn cheapest_mix(offers: [Offer], passengers: Size, tour: Tour, guides: Size) -> 
 // and seat `best.size` passengers, in the order of the offers.
 fn next_choices(best: [List<Choice>], offers: [Offer]) -> List<Choice> {
   require not best.is_empty()
+  claim every choice in result { choice.follows_from(best, offers, best.size) }
+  claim covers(result, best, offers, best.size)
 
   var choices = List<Choice>()
   for offer_index, offer in offers {
-    for rest_index, rest in best[offer.leaves(best.size)] {
+    invariant every choice in choices { choice.follows_from(best, offers, best.size) }
+    invariant covers(choices, best, offers[..offer_index], best.size)
+
+    rests = best[offer.leaves(best.size)]
+    for rest_index, rest in rests {
+      invariant every choice in choices { choice.follows_from(best, offers, best.size) }
+      invariant covers(choices, best, offers[..offer_index], best.size)
+      invariant every done in rests[..rest_index] {
+        has_as_good(choices, offer.cost + done.cost, done.vehicles + 1)
+      }
+
       cost = offer.cost + rest.cost
       choices.push(Choice { cost, vehicles: rest.vehicles + 1, offer_index, rest_index })
     }
@@ -165,8 +202,15 @@ fn next_choices(best: [List<Choice>], offers: [Offer]) -> List<Choice> {
 // Drops each choice that another beats or equals in both cost and vehicles, since fewer drivers
 // never cost more to lodge. Of equal choices the first stays, which favors the kinds listed first.
 fn unbeaten(choices: [Choice]) -> List<Choice> {
+  claim every choice in result { choices.has(choice) }
+  claim every choice in choices { has_as_good(result, choice.cost, choice.vehicles) }
+
+  sorted = choices.sorted_by(choice => (choice.vehicles, choice.cost))
   var kept = List<Choice>()
-  for choice in choices.sorted_by(choice => (choice.vehicles, choice.cost)) {
+  for index, choice in sorted {
+    invariant every seen in kept { sorted[..index].has(seen) }
+    invariant every seen in sorted[..index] { has_as_good(kept, seen.cost, seen.vehicles) }
+
     if kept.last() is some(last) and last.cost <= choice.cost { continue }
     kept.push(choice)
   }
