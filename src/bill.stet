@@ -1,13 +1,13 @@
 // Prices everything that a plan uses.
-import ./fleet { could_hire }
+import ./fleet { cents_at_stake, could_hire, fleet_cents, staff_night_cents }
 import ./money { Price, plus, times }
 import ./people { Group, Party }
 import ./plan { DayPlan, Plan }
-import ./rooms { RoomKind }
+import ./rooms { Room, RoomKind, no_room_is_spare }
 import ./seats { Car }
-import ./tour { Fee, Lodging, Tour, Vehicle }
+import ./tour { Day, Fee, Lodging, Tour, Vehicle }
 
-part bill_rules, lowest_bill
+part bill_rules, lowest_bill, proofs/lowest_bill
 
 // Drivers' wages count under vehicles, and the staff's beds under rooms.
 pub table Resource | label: Str {

@@ -20,12 +20,12 @@ spec fn tour_cents(vehicle: Vehicle, tour: Tour) -> Int {
     + vehicle.driver_per_day.units * tour.days.size
 }
 
-spec fn fleet_cents(fleet: [Vehicle], tour: Tour) -> Int {
+pub spec fn fleet_cents(fleet: [Vehicle], tour: Tour) -> Int {
   fleet.sum(vehicle => tour_cents(vehicle, tour))
 }
 
 // What the staff's rooms and fees cost on one day.
-spec fn staff_night_cents(day: Day, staff: Int) -> Int {
+pub spec fn staff_night_cents(day: Day, staff: Int) -> Int {
   lodging = day.lodging else return 0
   lodging.staff_room.units * staff.ceil_div(lodging.staff_beds)
     + lodging.fees.sum(fee => if fee.per is :person { fee.amount.units * staff } else { 0 })
@@ -36,7 +36,7 @@ spec fn staff_cents(tour: Tour, staff: Int) -> Int {
 }
 
 // All of the bill that depends on the fleet. Guides are included because they share with drivers.
-spec fn cents_at_stake(fleet: [Vehicle], tour: Tour, guides: Int) -> Int {
+pub spec fn cents_at_stake(fleet: [Vehicle], tour: Tour, guides: Int) -> Int {
   fleet_cents(fleet, tour) + staff_cents(tour, guides + fleet.size)
 }
 

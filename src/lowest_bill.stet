@@ -4,15 +4,18 @@ part of bill
 
 // No other plan for this tour and party has a lower bill, whichever of the vehicles it hires.
 pub proof fn no_other_plan_costs_less(tour: Tour, party: Party, other: Plan) {
-  require other.group.party == party and other.guiding == tour.guides
-  require other.days.map(planned => planned.day) == tour.days
-  require other.fleet.is_empty() == tour.days.all(day => not day.has_drive)
-  require other.fleet.is_empty() or could_hire(other.fleet, tour, party.guests + other.group.guides)
+  require is_plan_for(other, tour, party)
+  require if tour.days.any(day => day.has_drive) {
+    could_hire(other.fleet, tour, party.guests + other.group.guides)
+  }
+
   claim if Plan.new(tour, party) returns plan
       and Bill.new(plan) returns bill
       and Bill.new(other) returns other_bill {
     bill.total <= other_bill.total
   }
+
+  if Plan.new(tour, party) returns plan { only_the_stake_differs(plan, other, tour, party) }
 }
 
 pub proof fn more_kinds_never_cost_more(tour: Tour, with_more: Tour, party: Party) {
@@ -24,4 +27,12 @@ pub proof fn more_kinds_never_cost_more(tour: Tour, with_more: Tour, party: Part
       and Bill.new(plan_with_more) returns bill_with_more {
     bill_with_more.total <= bill.total
   }
+
+  if Plan.new(tour, party) returns plan { no_other_plan_costs_less(with_more, party, plan) }
+}
+
+spec fn is_plan_for(plan: Plan, tour: Tour, party: Party) -> Bool {
+  plan.group.party == party
+    and plan.guiding == tour.guides
+    and plan.days.map(planned => planned.day) == tour.days
 }
