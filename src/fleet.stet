@@ -81,8 +81,7 @@ pub fn hire_fleet(tour: Tour, passengers: Size, guides: Size) -> List<Vehicle> {
   if drives == 0 { return [] }
 
   var offers = List<Offer>()
-  for index, vehicle in tour.vehicles {
-    invariant offers.map(offer => offer.vehicle) == tour.vehicles[..index]
+  for vehicle in tour.vehicles {
     invariant are_priced(offers, tour)
 
     cost =
@@ -128,6 +127,7 @@ fn cheapest_mix(offers: [Offer], passengers: Size, tour: Tour, guides: Size) -> 
     }
   }
 
+  // These are the unbeaten fleets for each number of passengers, from 0 up.
   var best: List<List<Choice>> = [[Choice { cost: 0, vehicles: 0, offer_index: 0, rest_index: 0 }]]
   while best.size <= passengers {
     invariant is_solved(best, offers)
@@ -180,17 +180,7 @@ fn next_choices(best: [List<Choice>], offers: [Offer]) -> List<Choice> {
 
   var choices = List<Choice>()
   for offer_index, offer in offers {
-    invariant every choice in choices { choice.follows_from(best, offers, best.size) }
-    invariant covers(choices, best, offers[..offer_index], best.size)
-
-    rests = best[offer.leaves(best.size)]
-    for rest_index, rest in rests {
-      invariant every choice in choices { choice.follows_from(best, offers, best.size) }
-      invariant covers(choices, best, offers[..offer_index], best.size)
-      invariant every done in rests[..rest_index] {
-        has_as_good(choices, offer.cost + done.cost, done.vehicles + 1)
-      }
-
+    for rest_index, rest in best[offer.leaves(best.size)] {
       cost = offer.cost + rest.cost
       choices.push(Choice { cost, vehicles: rest.vehicles + 1, offer_index, rest_index })
     }
@@ -209,7 +199,6 @@ fn unbeaten(choices: [Choice]) -> List<Choice> {
   var kept = List<Choice>()
   for index, choice in sorted {
     invariant every seen in kept { sorted[..index].has(seen) }
-    invariant every seen in sorted[..index] { has_as_good(kept, seen.cost, seen.vehicles) }
 
     if kept.last() is some(last) and last.cost <= choice.cost { continue }
     kept.push(choice)

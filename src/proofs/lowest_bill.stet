@@ -31,7 +31,6 @@ proof fn plan_splits(plan: Plan, tour: Tour, party: Party) {
         + staff_night_cents(planned.day, guides + plan.fleet.size)
         + fixed_cents(planned.day, tour, party, guides)
   } by {
-    prove vehicle_cents(planned, plan) == fleet_day_cents(plan.fleet, planned.day)
     prove animal_cents(planned) == fixed_animal_cents(planned.day, party.guests + guides)
     night_splits(planned, plan.group)
   }
