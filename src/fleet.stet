@@ -67,15 +67,12 @@ pub spec fn no_vehicle_is_spare(fleet: [Vehicle], passengers: Int) -> Bool {
 // The same vehicles and drivers stay with the group for the whole tour. The largest come first.
 // The passengers include the guides.
 pub fn hire_fleet(tour: Tour, passengers: Size, guides: Size) -> List<Vehicle> {
-  claim if succeeds and tour.days.any(day => day.has_drive) {
+  claim if tour.days.any(day => day.has_drive) {
     result.sum(vehicle => passenger_seats(vehicle)) >= passengers
   }
 
-  claim if succeeds {
-    every vehicle in result { tour.vehicles.has(vehicle) }
-  }
-
-  claim if succeeds { is_cheapest_fleet(result, tour, passengers, guides) }
+  claim every vehicle in result { tour.vehicles.has(vehicle) }
+  claim is_cheapest_fleet(result, tour, passengers, guides)
 
   drives = tour.days.count(day => day.has_drive)
   if drives == 0 { return [] }
