@@ -34,6 +34,8 @@ To see one party's costs day by day:
 
 `--places` adds who sits and sleeps where. In either command, `--separate 2` says that guests 1 and 2 asked for separate rooms.
 
+One mix of vehicles serves the whole tour. It's the one that makes the whole bill lowest, counting hire, drivers' wages, staff rooms and the fees per person that drivers pay. A tie goes to fewer vehicles, and then to the kinds listed first. If a small vehicle costs less per seat than a large one, the choice takes time and memory that grow with the square of the party's size: about 300 MB for 10,000 guests.
+
 Drivers stay for the whole tour, including a trek. They're paid, lodged and charged fees per person throughout, and the animals carry nothing for them. A company that sends its drivers home will pay less than is shown.
 
 The exit code is 0 even if losses are found, 1 if the tour can't be costed, 2 for a wrong option, an unreadable file or a missing tour-prices.foreign, and 3 if output was lost. A closed pipe, as after `| head`, gives 141.
@@ -62,7 +64,8 @@ The proofs start from a tour that has been read and a party, and stop at the num
 - Every traveler, guide and driver has exactly one bed each night, and one seat on each drive. No room or vehicle is overfull, and each vehicle has a driver.
 - A guest who asked for a separate room sleeps alone. The others are all paired, apart from one if their number is odd. The staff take the fewest rooms that hold them.
 - There are enough guides for the guests, and on each trek day enough animals for the load. One fewer of either wouldn't do, and other days have no animals.
-- Of all mixes of the tour's vehicles with enough seats, the one that's billed costs the least in hire and drivers' wages, and a tie goes to fewer vehicles. No vehicle could be left behind. Drivers' beds and fees aren't part of that comparison.
+- No other mix of the tour's vehicles with enough seats would give the party a lower group cost, and none that costs the same has fewer vehicles. No vehicle could be left behind.
+- Listing more kinds of vehicle never raises a party's cost.
 - A tour with no drive has no vehicles and no drivers.
 
 **The bill**
@@ -82,4 +85,4 @@ The proofs start from a tour that has been read and a party, and stop at the num
 
 **Only tested:** the Python module and src/old_pricing.py, reading the tour file and the options, that each size asked for is costed and compared with the next, that a valid tour isn't refused, the order of equal rises, which mix is hired when both cost and number of vehicles tie, and printing.
 
-src/model.tests compares the costing with a plain model, on generated tours of 1 to 9 days and up to 4 kinds of vehicle, with or without a last night. src/report_model.tests runs both commands on such tours, and compares every word that they print with the model's.
+src/model.tests compares the costing with a plain model, on generated tours of 1 to 9 days and up to 4 kinds of vehicle, with or without a last night. The model costs the whole tour with every mix, and one test draws prices that make many of them tie. src/report_model.tests runs both commands on such tours, and compares every word that they print with the model's.
