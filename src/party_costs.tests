@@ -1,0 +1,45 @@
+import ./samples { druk_path }
+
+fn costing(guests: Count, separate: Size, marked_up: Price) -> PartyCost {
+  PartyCost { party: Party { guests, separate }, group_cost: 0, marked_up }
+}
+
+test "each size is costed with every number of separate rooms" {
+  costs = cost_every_party(druk_path(), 2, 3)
+  expect costs.map(cost => (cost.party.guests, cost.party.separate))
+    == [(2, 0), (2, 1), (2, 2), (3, 0), (3, 1), (3, 2), (3, 3)]
+}
+
+test "the markup is on the whole group's cost" {
+  cost = PartyCost.new(druk_path(), Party { guests: 6 })
+  expect cost.group_cost == 6538 and cost.marked_up == 7062
+}
+
+test "a markup may break even, but not fall a cent short" {
+  OldPricing.add_markup.answer_next(6538)
+  expect PartyCost.new(druk_path(), Party { guests: 6 }).marked_up == 6538
+
+  OldPricing.add_markup.answer_next(6537.99)
+  expect PartyCost.new(druk_path(), Party { guests: 6 }) fails PricedBelowCost { guests: 6 }
+}
+
+test "a price is rounded up to a whole amount" {
+  expect lowest_price([costing(3, 0, 300)], 3, 0) == 100
+  expect lowest_price([costing(3, 0, 300.01)], 3, 0) == 101
+  expect lowest_price([costing(3, 0, 0)], 3, 0) == 0
+}
+
+test "only those who asked for a room bring in the supplement" {
+  costs = [costing(2, 0, 200), costing(2, 1, 260), costing(2, 2, 260)]
+  expect lowest_price(costs, 2, 30) == 115
+  expect lowest_price(costs, 2, 500) == 100
+}
+
+test "a price covers larger parties, and not smaller ones" {
+  costs = [costing(1, 0, 500), costing(2, 0, 200), costing(3, 0, 330)]
+  expect lowest_price(costs, 2, 0) == 110
+}
+
+test "a price that doesn't fit is a failure" {
+  expect lowest_price([costing(1, 0, Money.units(Int.max_value()))], 1, 0) fails Overflow {}
+}
