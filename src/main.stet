@@ -1,11 +1,13 @@
 // tour-prices compare TOUR [--from N] [--to N] [--separate N]
 // tour-prices itemize TOUR --guests N [--separate N] [--places]
+// tour-prices sheet TOUR [--from N] [--to N] --breaks LIST
 //
 // Costs a tour by the rooms, vehicles, guides and pack animals that a party really needs.
 import cli
 import glue
 import io
 import system
+import ./bands { are_breaks }
 import ./bill { Bill }
 import ./comparison_report
 import ./itemized_report
@@ -13,13 +15,16 @@ import ./money { Overflow }
 import ./people { Party }
 import ./plan { Plan }
 import ./quotes { PricedBelowCost, Quote }
+import ./sheet { Sheet }
+import ./sheet_report
 import ./tour { Count, Tour }
 import ./tour_file { InvalidTour }
 
 // Costs a tour by the rooms, vehicles, guides and pack animals that a party really needs.
 type Command =
-  | compare(tour: cli.File, Compare)  // compare old and new quotes across party sizes
-  | itemize(tour: cli.File, Itemize)  // list one party's costs, day by day
+  | compare(tour: cli.File, Compare)     // compare old and new quotes across party sizes
+  | itemize(tour: cli.File, Itemize)     // list one party's costs, day by day
+  | sheet(tour: cli.File, SheetOptions)  // print a price sheet, with bands of sizes
 
 data Compare {
   smallest: Count = 1,  // the smallest party
@@ -33,9 +38,38 @@ data Itemize {
   places: Bool,        // also list who sits and sleeps where
 } where separate <= guests, "--separate is more than --guests"
 
+data SheetOptions {
+  smallest: Count = 1,  // the smallest party
+  largest: Count = 16,  // the largest party
+  breaks: Breaks,       // start a band at each of these sizes, as in 4,7,10
+}
+  where smallest <= largest, "--from is above --to",
+    are_breaks(breaks.sizes, smallest, largest),
+    "each of --breaks has to be above the one before, above --from and at most --to"
+
+data Breaks { sizes: List<Int> }
+
+Breaks is Shown {
+  fn text(self) -> Text { @sizes.map(size => "{size}").join(",") }
+}
+
+Breaks is FromText {
+  misfit = "has to be whole numbers between commas"
+
+  fn read(text: Str) -> Breaks? {
+    var sizes = List<Int>()
+    for digits in text.split(',') { sizes.push(try digits.parse_digits(10)) }
+    Breaks { sizes }
+  }
+}
+
 Command is cli.Cli
 Compare is cli.Cli { smallest as "--from", largest as "--to" }
 Itemize is cli.Cli
+
+SheetOptions is cli.Cli {
+  smallest as "--from", largest as "--to", breaks as "--breaks LIST"
+}
 
 fn read_tour(file: cli.File) -> Tour { tour_file.parse(io.read(file.path())) }
 
@@ -53,10 +87,16 @@ fn itemize(tour: Tour, options: Itemize) -> Text {
   itemized_report.write(tour.name, plan, Bill.new(plan), options.places)
 }
 
+fn price_sheet(tour: Tour, options: SheetOptions) -> Text {
+  sheet = Sheet.new(tour, options.smallest, options.largest, options.breaks.sizes)
+  sheet_report.write(tour.name, sheet)
+}
+
 fn run(command: Command) -> Text {
   match command {
     :compare(file, options) => compare(read_tour(file), options)
     :itemize(file, options) => itemize(read_tour(file), options)
+    :sheet(file, options) => price_sheet(read_tour(file), options)
   }
 }
 
