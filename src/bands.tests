@@ -12,3 +12,31 @@ test "breaks rise from above the smallest size, up to the largest" {
   expect are_breaks([3, 6], 2, 6)
   expect not are_breaks(each([2, 4], [4, 7], [4, 4], [5, 4]), 2, 6)
 }
+
+test "the bands take the least money from one party of each size" {
+  starting = StartingPrices { smallest: 1, prices: [10, 6, 5, 2] }
+  expect spans(starting.cheapest_bands(1)) == "1-4 at 10"
+  expect spans(starting.cheapest_bands(2)) == "1-1 at 10, 2-4 at 6"
+  expect spans(starting.cheapest_bands(3)) == "1-1 at 10, 2-3 at 6, 4-4 at 2"
+}
+
+test "a band that saves nothing is left out, however many are allowed" {
+  starting = StartingPrices { smallest: 2, prices: [9, 7, 7, 7, 4] }
+  expect spans(starting.cheapest_bands(each(3, 4, 5, Int.max_value())))
+    == "2-2 at 9, 3-5 at 7, 6-6 at 4"
+}
+
+test "of equal sheets, the one whose bands end soonest is chosen" {
+  // A break at 2 saves 3 x 5, and one at 3 saves 5 x 3.
+  expect spans(StartingPrices { smallest: 1, prices: [10, 7, 5] }.cheapest_bands(2))
+    == "1-1 at 10, 2-3 at 7"
+
+  // The first bands are the same. Then a break at 3 saves 4 x 7, and one at 4 saves 7 x 4.
+  expect spans(StartingPrices { smallest: 1, prices: [99, 10, 6, 3] }.cheapest_bands(3))
+    == "1-1 at 99, 2-2 at 10, 3-4 at 6"
+}
+
+test "bands whose takings don't fit in a price just lose" {
+  starting = StartingPrices { smallest: 1, prices: [90_000_000_000_000_000, 1, 1] }
+  expect starting.cheapest_bands(2).map(band => band.last) == [1, 3]
+}

@@ -1,6 +1,6 @@
 // tour-prices compare TOUR [--from N] [--to N] [--separate N]
 // tour-prices itemize TOUR --guests N [--separate N] [--places]
-// tour-prices sheet TOUR [--from N] [--to N] --breaks LIST
+// tour-prices sheet TOUR [--from N] [--to N] [--bands N | --breaks LIST]
 //
 // Costs a tour by the rooms, vehicles, guides and pack animals that a party really needs.
 import cli
@@ -15,7 +15,7 @@ import ./money { Overflow }
 import ./people { Party }
 import ./plan { Plan }
 import ./quotes { PricedBelowCost, Quote }
-import ./sheet { Sheet }
+import ./sheet { Banding, Sheet }
 import ./sheet_report
 import ./tour { Count, Tour }
 import ./tour_file { InvalidTour }
@@ -41,10 +41,12 @@ data Itemize {
 data SheetOptions {
   smallest: Count = 1,  // the smallest party
   largest: Count = 16,  // the largest party
-  breaks: Breaks,       // start a band at each of these sizes, as in 4,7,10
+  bands: Count?,        // choose at most this many bands, or 4 if it's left out
+  breaks: Breaks?,      // instead, start a band at each of these sizes, as in 4,7,10
 }
   where smallest <= largest, "--from is above --to",
-    are_breaks(breaks.sizes, smallest, largest),
+    bands is none or breaks is none, "--bands can't be used with --breaks",
+    breaks is not some(listed) or are_breaks(listed.sizes, smallest, largest),
     "each of --breaks has to be above the one before, above --from and at most --to"
 
 data Breaks { sizes: List<Int> }
@@ -88,8 +90,12 @@ fn itemize(tour: Tour, options: Itemize) -> Text {
 }
 
 fn price_sheet(tour: Tour, options: SheetOptions) -> Text {
-  sheet = Sheet.new(tour, options.smallest, options.largest, options.breaks.sizes)
-  sheet_report.write(tour.name, sheet)
+  banding: Banding = match options.breaks {
+    some(breaks) => :starting_at(breaks.sizes)
+    none => :at_most(options.bands else 4)
+  }
+
+  sheet_report.write(tour.name, Sheet.new(tour, options.smallest, options.largest, banding))
 }
 
 fn run(command: Command) -> Text {

@@ -6,6 +6,8 @@ import ./people { Party }
 import ./supplement { single_supplement }
 import ./tour { Count, Tour }
 
+pub type Banding = at_most(Count) | starting_at(List<Int>)
+
 // What a party pays, less its group cost.
 pub data Margin { party: Party, amount: Money }
 
@@ -15,7 +17,7 @@ pub type Sheet {
   costs: List<PartyCost>,
 }
 
-pub fn Sheet.new(tour: Tour, smallest: Count, largest: Count, breaks: [Int]) -> Sheet {
+pub fn Sheet.new(tour: Tour, smallest: Count, largest: Count, banding: Banding) -> Sheet {
   require smallest <= largest
 
   supplement = single_supplement(tour)
@@ -24,7 +26,12 @@ pub fn Sheet.new(tour: Tour, smallest: Count, largest: Count, breaks: [Int]) -> 
   for first in smallest..=largest { prices.push(lowest_price(costs, first, supplement)) }
 
   starting = StartingPrices { smallest, prices }
-  Sheet { bands: starting.bands_at(breaks), supplement, costs }
+  bands = match banding {
+    :at_most(limit) => starting.cheapest_bands(limit)
+    :starting_at(breaks) => starting.bands_at(breaks)
+  }
+
+  Sheet { bands, supplement, costs }
 }
 
 // A tie goes to the smaller party, and then to fewer separate rooms.

@@ -5,6 +5,36 @@ import ./main
 import ./old_pricing { OldPricing }
 import ./samples { druk_path_json }
 
+const haa_weekend = `
+  {
+    "name": "Haa weekend",
+    "old_pricing": {"standard_size": 4, "standard_cost": 800, "markup_percent": 12.5},
+    "guides": {"guests_each": 6, "per_day": 40},
+    "vehicles": [{"name": "van", "seats": 7, "per_drive": 80.5, "driver_per_day": 20}],
+    "nightly_fees": [{"name": "development fee", "amount": 100, "per": "guest"}],
+    "lodgings": [
+      {"name": "hotel", "twin": 80.25, "single": 60.1, "staff_room": 15, "staff_beds": 2},
+      {"name": "farmhouse", "twin": 50, "single": 20, "staff_room": 8, "staff_beds": 3}
+    ],
+    "days": [
+      {"title": "To Haa", "drive": true, "night": "hotel"},
+      {"title": "Valley walk", "night": "farmhouse"},
+      {"title": "To Paro", "drive": true}
+    ]
+  }
+  `
+
+const day_trip = `
+  {
+    "name": "Punakha day trip",
+    "old_pricing": {"standard_size": 4, "standard_cost": 100, "markup_percent": 0},
+    "guides": {"guests_each": 10, "per_day": 30},
+    "vehicles": [{"name": "van", "seats": 12, "per_drive": 50, "driver_per_day": 20}],
+    "nightly_fees": [],
+    "days": [{"title": "Punakha Dzong", "drive": true}]
+  }
+  `
+
 fn expect_outcome(tour: [u8], options: Str, expected: CommandResult) {
   file = tour.utf8_lossy()
   scenarios.run(main.main, autostart: false, files: [("tour", file)], () => {
@@ -25,6 +55,76 @@ fn expect_not_costed(tour: [u8], options: Str, message: Str) {
   expect_outcome(tour, options, CommandResult { exit_code: 1, stderr: "tour-prices: {message}\n" })
 }
 
+test "sizes 1 to 16 get four bands by default" with scenarios {
+  sheet = """
+    Druk Path trek
+
+    Guests     Price  Lowest margin
+         1  2,546.00         189.00  1 guest, 0 separate
+       2-4  1,700.00         263.00  2 guests, 1 separate
+      5-10  1,274.00         502.00  5 guests, 0 separate
+     11-16  1,205.00       1,149.00  11 guests, 0 separate
+
+    Single supplement: 130.00
+    """
+  expect_sheet(druk_path_json, "", sheet)
+}
+
+test "no more bands are used than lower the takings" with scenarios {
+  sheet = """
+    Druk Path trek
+
+    Guests     Price  Lowest margin
+       5-7  1,274.00         502.00  5 guests, 0 separate
+       8-9  1,253.00         839.00  9 guests, 0 separate
+        10  1,223.00         924.00  10 guests, 1 separate
+        11  1,189.00         973.00  11 guests, 0 separate
+        12  1,169.00       1,054.00  12 guests, 1 separate
+
+    Single supplement: 130.00
+    """
+  expect_sheet(druk_path_json, "--from 5 --to 12 --bands 20", sheet)
+}
+
+test "a night with cheap singles lowers the supplement" with scenarios {
+  sheet = """
+    Haa weekend
+
+    Guests   Price  Lowest margin
+         2  512.00         116.80  2 guests, 1 separate
+         3  441.00         148.65  3 guests, 0 separate
+       4-8  418.00         234.55  4 guests, 1 separate
+
+    Single supplement: 17.00
+    """
+  expect_sheet(haa_weekend, "--from 2 --to 8 --bands 3", sheet)
+}
+
+test "a supplement of 0 is still printed" with scenarios {
+  sheet = """
+    Haa weekend
+
+    Guests   Price  Lowest margin
+         4  401.00         179.50  4 guests, 0 separate
+
+    Single supplement: 0.00
+    """
+  expect_sheet(haa_weekend.replace("60.1", "42"), "--from 4 --to 4", sheet)
+}
+
+test "a tie goes to the sheet whose first band ends soonest" with scenarios {
+  sheet = """
+    Punakha day trip
+
+    Guests   Price  Lowest margin
+       1-2  100.00           0.00  1 guest, 0 separate
+       3-7   34.00           2.00  3 guests, 0 separate
+
+    Single supplement: 0.00
+    """
+  expect_sheet(day_trip, "--to 7 --bands 2", sheet)
+}
+
 test "given bands are kept, even where neighbors have the same price" with scenarios {
   sheet = """
     Druk Path trek
@@ -39,6 +139,14 @@ test "given bands are kept, even where neighbors have the same price" with scena
     Single supplement: 130.00
     """
   expect_sheet(druk_path_json, "--from 2 --to 12 --breaks 4,6,7,12", sheet)
+}
+
+test "there has to be a band" with scenarios {
+  expect_wrong_option("--bands {each(0, -1)}", "--bands must be at least 1")
+}
+
+test "bands are either chosen or given" with scenarios {
+  expect_wrong_option("--bands 4 --breaks 4,7,10", "--bands can't be used with --breaks")
 }
 
 test "breaks have to be whole numbers between commas" with scenarios {
