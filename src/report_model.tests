@@ -1,8 +1,10 @@
 // Runs the real main on generated tours, and compares every word that it prints with what the model
 // expects. main.tests checks how the columns are spaced.
 import server/scenarios { run_command }
+import ./bands { StartingPrices }
 import ./main
 import ./model { Few, Sketch, fewest }
+import ./money { Money }
 
 // These are in the order of `Sketch.costs`.
 table Account | label: Str {
@@ -241,4 +243,119 @@ test "compare prints the model's quotes, losses, jumps and changes" (
   largest = smallest + sizes - 1
   command = "compare tour --from {smallest} --to {largest} --separate {separate}"
   expect_report(sketch, command, sketch.compared(smallest, largest, separate))
+}
+
+// A party on a price sheet.
+data Booking { guests: Int, separate: Int, cost: Int }
+
+fn Sketch.marked_up(self, cents: Int, travelers: Int) -> Int {
+  (cents * (100 + Int(@markup_percent))).ceil_div(travelers * 10_000) * 100
+}
+
+fn Sketch.supplement(self) -> Int {
+  extra = @stages[..@nights()].sum(stage => 2 * stage.inn.single - stage.inn.twin)
+  @marked_up(max(extra, 0), 2)
+}
+
+// Counts up a whole amount at a time, until every party from `first` up pays enough.
+fn Sketch.band_price(self, bookings: [Booking], first: Int) -> Int {
+  var price = 0
+  for booking in bookings.filter(listed => listed.guests >= first) {
+    needed = @marked_up(booking.cost, 1) - booking.separate * @supplement()
+    while price * booking.guests < needed { price += 100 }
+  }
+
+  price
+}
+
+// Lists the first sizes of the bands, for every way to split the sizes.
+fn every_split(smallest: Int, largest: Int) -> List<List<Int>> {
+  var splits: List<List<Int>> = [[smallest]]
+  for size in smallest + 1..=largest { splits += splits.map(firsts => firsts + [size]) }
+  splits
+}
+
+fn takings(firsts: [Int], largest: Int, prices: Map<Int, Int>) -> Int {
+  var cents = 0, price = 0
+  for guests in firsts[0]..=largest {
+    if firsts.has(guests) { price = prices[guests] }
+    cents += guests * price
+  }
+
+  cents
+}
+
+// The sorts are stable, so the last tie goes to the split whose bands start, and so end, soonest.
+fn cheapest_split(smallest: Int, largest: Int, limit: Int, prices: Map<Int, Int>) -> List<Int> {
+  allowed = every_split(smallest, largest).filter(firsts => firsts.size <= limit)
+  allowed.sorted().sorted_by(firsts => (takings(firsts, largest, prices), firsts.size))[0]
+}
+
+// With no limit, the bands start at `given`.
+fn Sketch.sheet(self, given: [Int], largest: Int, limit: Int?) -> List<Text> {
+  smallest = given[0]
+  var bookings = List<Booking>(), prices = Map<Int, Int>()
+  for guests in smallest..=largest {
+    for separate in 0..=guests {
+      bookings.push(Booking { guests, separate, cost: @costs(guests, separate).sum() })
+    }
+  }
+
+  for first in smallest..=largest { prices[first] = @band_price(bookings, first) }
+
+  firsts: List<Int> = if limit is some(most) {
+    cheapest_split(smallest, largest, most, prices)
+  } else {
+    given
+  }
+
+  var report: List<Text> = ["sketch", "Guests Price Lowest margin"]
+  for index, first in firsts {
+    last = (firsts.get(index + 1) else (largest + 1)) - 1
+    margins = bookings.filter(booking => first <= booking.guests <= last).map(booking => {
+      paid = booking.guests * prices[first] + booking.separate * @supplement()
+      (paid - booking.cost, booking.guests, booking.separate)
+    })
+
+    (margin, guests, separate) = margins.sorted()[0]
+    sizes = if first == last { "{first}" } else { "{first}-{last}" }
+    party = "{counted(guests, "guest")}, {separate} separate"
+    report.push("{sizes} {money(prices[first])} {money(margin)} {party}")
+  }
+
+  report + ["Single supplement: {money(@supplement())}"]
+}
+
+test "sheet prints the bands that the model finds by trying every split" (
+  sketch: Sketch,
+  smallest: Few,
+  sizes: Few,
+  limit: Few,
+) with scenarios {
+  largest = smallest + sizes - 1
+  command = "sheet tour --from {smallest} --to {largest} --bands {limit}"
+  expect_report(sketch, command, sketch.sheet([smallest], largest, limit))
+}
+
+test "sheet prints the model's prices and margins for given breaks" (
+  sketch: Sketch,
+  smallest: Few,
+  gaps: [Few; 3],
+) with scenarios {
+  largest = smallest + 9
+  var firsts: List<Int> = [smallest]
+  for gap in gaps.sorted() { firsts.push_unique(smallest + gap) }
+  list = firsts[1..].map(size => "{size}").join(",")
+  command = "sheet tour --from {smallest} --to {largest} --breaks {list}"
+  expect_report(sketch, command, sketch.sheet(firsts, largest, none))
+}
+
+// Real prices seldom tie, so these are a few cents each.
+test "ties between bands are settled as in the model" (drawn: [Few; 7], smallest: Few, limit: Few) {
+  cents = drawn.sorted().reversed()
+  largest = smallest + cents.size - 1
+  prices = Map.of_pairs(List.filled_by(cents.size, index => (smallest + index, Int(cents[index]))))
+  starting = StartingPrices { smallest, prices: cents.map(price => Money.units(price)) }
+  expect starting.cheapest_bands(limit).map(band => band.first)
+    == cheapest_split(smallest, largest, limit, prices)
 }

@@ -42,6 +42,17 @@ sed 's/"per_drive": 95/"per_drive": 35/' tour.json > cheap-suv.json
 expect_exit 0 "$PROGRAM" itemize cheap-suv.json --guests 2000
 expect_text out '2,000 guests, 250 guides, 322 drivers'
 
+# A sheet of 100 sizes costs 5,150 parties. It's timed by hand, since this machine may be busy.
+expect_exit 0 "$PROGRAM" sheet tour.json --to 100
+expect_text out '58-100  1,127.00       4,863.00  58 guests, 1 separate'
+expect_exit 0 "$PROGRAM" sheet tour.json --to 100 --bands 1000000000
+expect_text out '91-100  1,119.00       7,680.00  91 guests, 0 separate'
+
+# That last margin is what the party pays, less the cost that itemize shows.
+expect_exit 0 "$PROGRAM" itemize tour.json --guests 91
+itemized=$(tr -d ,. < out | awk '/^Group cost/ { print $NF }')
+test $((91 * 111900 - itemized)) -eq 768000
+
 expect_exit 2 "$PROGRAM" itemize missing --guests 6
 expect_text err 'no such file or folder'
 
