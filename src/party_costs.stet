@@ -17,6 +17,13 @@ pub type PartyCost {
   claim @marked_up >= @group_cost
 
 fn PartyCost.new(tour: Tour, party: Party) -> PartyCost {
+  claim if succeeds { result.party == party }
+  claim if succeeds { result.group_cost == Bill.new(Plan.new(tour, party)).total }
+  claim if succeeds {
+    markup = tour.old_pricing.markup_percent
+    OldPricing.add_markup(result.group_cost, 1, markup) returned result.marked_up
+  }
+
   group_cost = Bill.new(Plan.new(tour, party)).total
   marked_up = OldPricing.add_markup(group_cost, 1, tour.old_pricing.markup_percent)
   if marked_up < group_cost { fail PricedBelowCost { guests: party.guests } }
@@ -24,20 +31,90 @@ fn PartyCost.new(tour: Tour, party: Party) -> PartyCost {
   PartyCost { party, group_cost, marked_up }
 }
 
+// The group cost is the one that `itemize` shows.
+pub spec fn PartyCost.is_billed_for(self, tour: Tour) -> Bool {
+  Plan.new(tour, @party) returns plan and Bill.new(plan) returns bill and bill.total == @group_cost
+}
+
+pub spec fn has_every_party(costs: [PartyCost], smallest: Int, largest: Int) -> Bool {
+  every party: Party {
+    (any cost in costs { cost.party == party })
+      == (smallest <= party.guests <= largest and party.separate <= party.guests)
+  }
+}
+
 // Costs each size with each number of separate rooms, from none to all.
 pub fn cost_every_party(tour: Tour, smallest: Count, largest: Count) -> List<PartyCost> {
+  claim if succeeds { has_every_party(result, smallest, largest) }
+  claim if succeeds {
+    every cost in result { cost.is_billed_for(tour) }
+  }
+
+  claim if succeeds {
+    markup = tour.old_pricing.markup_percent
+    every cost in result {
+      OldPricing.add_markup(cost.group_cost, 1, markup) returned cost.marked_up
+    }
+  }
+
   var costs = List<PartyCost>()
   for guests in smallest..=largest {
-    for separate in 0..=guests { costs.push(PartyCost.new(tour, Party { guests, separate })) }
+    invariant has_every_party(costs, smallest, guests - 1)
+    invariant every cost in costs { cost.is_billed_for(tour) }
+
+    for separate in 0..=guests {
+      invariant every party: Party {
+        (any cost in costs { cost.party == party })
+          == if party.guests == guests {
+            party.separate < separate
+          } else {
+            smallest <= party.guests < guests and party.separate <= party.guests
+          }
+      }
+
+      invariant every cost in costs { cost.is_billed_for(tour) }
+
+      costs.push(PartyCost.new(tour, Party { guests, separate }))
+    }
   }
 
   costs
 }
 
-// The lowest whole amount at which each party of `first` guests or more pays its marked-up cost.
+pub spec fn cents_paid(party: Party, price: Price, supplement: Price) -> Int {
+  price.units * party.guests + supplement.units * party.separate
+}
+
+// It's a whole amount, at which each party of `first` guests or more pays its marked-up cost.
+pub spec fn is_enough(price: Price, costs: [PartyCost], first: Int, supplement: Price) -> Bool {
+  price.units % 100 == 0 and every cost in costs {
+    if cost.party.guests >= first {
+      cents_paid(cost.party, price, supplement) >= cost.marked_up.units
+    }
+  }
+}
+
+pub spec fn is_lowest(price: Price, costs: [PartyCost], first: Int, supplement: Price) -> Bool {
+  is_enough(price, costs, first, supplement) and every other: Price {
+    if is_enough(other, costs, first, supplement) { price <= other }
+  }
+}
+
+// The price of a band that starts at `first`.
 pub fn lowest_price(costs: [PartyCost], first: Int, supplement: Price) -> Price {
+  claim if succeeds { is_lowest(result, costs, first, supplement) }
+
   var cents = 0
-  for cost in costs {
+  for index, cost in costs {
+    invariant cents >= 0
+    invariant every other: Price {
+      (other.units >= cents) == every seen in costs[..index] {
+        if seen.party.guests >= first {
+          cents_paid(seen.party, other, supplement) >= seen.marked_up.units
+        }
+      }
+    }
+
     party = cost.party
     left_to_pay = cost.marked_up.units - i128(supplement.units) * party.separate
     if party.guests >= first and left_to_pay > 0 {
