@@ -2,6 +2,8 @@
 import ./money { Price }
 import ./tour { Count }
 
+part proofs/bands
+
 pub data Band { first: Count, last: Count, price: Price }
 
 // For each size from `smallest` up, the price of a band that starts there.
@@ -11,6 +13,37 @@ fn StartingPrices.largest(self) -> Count { @smallest + (@prices.size - 1) }
 
 fn StartingPrices.band(self, first: Count, last: Count) -> Band {
   Band { first, last, price: @prices[first - @smallest] }
+}
+
+// Each band starts where the one before it ends, and together they run from `first` to `last`.
+pub spec fn is_split(bands: [Band], first: Int, last: Int) -> Bool {
+  bands.size >= 1
+    and bands[0].first == first
+    and bands[bands.size - 1].last == last
+    and (every band in bands { first <= band.first <= band.last <= last })
+    and every index in 1..bands.size { bands[index].first == bands[index - 1].last + 1 }
+}
+
+// What one party of each size pays, with no separate rooms.
+pub spec fn takings(bands: [Band]) -> Int {
+  bands.sum(band => band.price.units * range_list(band.first, band.last + 1).sum())
+}
+
+pub spec fn StartingPrices.cents_at(self, size: Int) -> Int {
+  price = @prices.get(size - @smallest) else return 0
+  price.units
+}
+
+// The bands hold the sizes from `first` up, each at its starting price.
+pub spec fn StartingPrices.gives(self, bands: [Band], first: Int) -> Bool {
+  is_split(bands, first, @smallest + @prices.size - 1)
+    and every band in bands { band.price.units == @cents_at(band.first) }
+}
+
+// The same, at those prices or higher ones.
+pub spec fn StartingPrices.allows(self, bands: [Band], first: Int) -> Bool {
+  is_split(bands, first, @smallest + @prices.size - 1)
+    and every band in bands { band.price.units >= @cents_at(band.first) }
 }
 
 // Each is above the one before, above `smallest` and at most `largest`.
@@ -23,9 +56,18 @@ pub fn are_breaks(breaks: [Int], smallest: Int, largest: Int) -> Bool {
 // One band starts at the smallest size, and one at each break.
 pub fn StartingPrices.bands_at(self, breaks: [Int]) -> List<Band> {
   require are_breaks(breaks, @smallest, @largest())
+  claim @gives(result, @smallest)
+  claim result.size == breaks.size + 1
+  claim every index, size in breaks { result[index + 1].first == size }
 
   var bands = List<Band>(), first = @smallest
-  for size in breaks {
+  for index, size in breaks {
+    invariant bands.size == index
+    invariant first == if index == 0 { @smallest } else { breaks[index - 1] }
+    invariant index == 0 or is_split(bands, @smallest, first - 1)
+    invariant every band in bands { band.price.units == @cents_at(band.first) }
+    invariant every done in 1..index { bands[done].first == breaks[done - 1] }
+
     bands.push(@band(first, size - 1))
     first = size
   }
@@ -37,11 +79,27 @@ pub fn StartingPrices.bands_at(self, breaks: [Int]) -> List<Band> {
 // At most `limit` bands, which take the least money from one party of each size. A tie goes to
 // fewer bands, and then to those that end soonest.
 pub fn StartingPrices.cheapest_bands(self, limit: Count) -> List<Band> {
+  claim @gives(result, @smallest) and result.size <= limit
+  claim every other: List<Band> {
+    if @allows(other, @smallest) and other.size <= limit {
+      (takings(result), result.size) <= (takings(other), other.size)
+    }
+  }
+
   // For each size, this is the best way to split the sizes from there up into at most `allowed`.
   var best = List.filled_by(@prices.size, index => @unsplit(@smallest + index)), allowed = 1
   while allowed < min(limit, @prices.size) {
-    best = List.filled_by(@prices.size, index => @best_split(@smallest + index, best))
+    invariant 1 <= allowed <= limit
+    invariant @are_best(best, allowed)
+
+    best = List.filled_by(@prices.size, index => @best_split(@smallest + index, best, allowed))
     allowed += 1
+  }
+
+  prove every other: List<Band> {
+    if @allows(other, @smallest) { other.size <= @prices.size }
+  } by {
+    no_more_bands_than_sizes(other, @smallest, @smallest + @prices.size - 1)
   }
 
   best[0].bands
@@ -51,14 +109,27 @@ pub fn StartingPrices.cheapest_bands(self, limit: Count) -> List<Band> {
 data Split { cents: i128, bands: List<Band> }
 
 fn StartingPrices.unsplit(self, first: Count) -> Split {
+  require @smallest <= first <= @largest()
+  claim @is_best(result, first, 1)
+
   band = @band(first, @largest())
   Split { cents: band.cents_taken(), bands: [band] }
 }
 
 // The sizes from `first` up are either one band, or a band that's followed by one of `rests`.
-fn StartingPrices.best_split(self, first: Count, rests: [Split]) -> Split {
+// Those have at most `allowed` bands each.
+fn StartingPrices.best_split(self, first: Count, rests: [Split], allowed: Int) -> Split {
+  require @smallest <= first <= @largest()
+  proved require allowed >= 1 and @are_best(rests, allowed)
+  claim @is_best(result, first, allowed + 1)
+
   var best_last = @largest(), best_score = (@band(first, best_last).cents_taken(), 1)
   for last in first..@largest() {
+    invariant first <= best_last <= @largest()
+    invariant best_score == @score(first, best_last, rests)
+    invariant best_score <= @score(first, @largest(), rests)
+    invariant every tried in first..last { best_score <= @score(first, tried, rests) }
+
     rest = rests[last + 1 - @smallest]
     score = (@band(first, last).cents_taken() + rest.cents, 1 + rest.bands.size)
     if score < best_score {
@@ -67,14 +138,25 @@ fn StartingPrices.best_split(self, first: Count, rests: [Split]) -> Split {
     }
   }
 
+  prove every other: List<Band> {
+    if @allows(other, first) and other.size <= allowed + 1 {
+      best_score <= (takings(other), other.size)
+    }
+  } by {
+    no_split_beats_its_score(self, other, first, rests, allowed)
+  }
+
   if best_last == @largest() { return @unsplit(first) }
 
   rest = rests[best_last + 1 - @smallest]
   Split { cents: best_score.0, bands: [@band(first, best_last)] + rest.bands }
 }
 
-// What one party of each of the band's sizes pays, with no separate rooms.
 fn Band.cents_taken(self) -> i128 {
+  require @first <= @last
+  claim result == @price.units * range_list(@first, @last + 1).sum()
+
+  proof sum_of_sizes(@first, @last + 1)
   guests = (i128(@first) + @last) * (@last - @first + 1) / 2
   guests * @price.units
 }

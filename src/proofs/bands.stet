@@ -1,0 +1,89 @@
+// Why the bands that are chosen take the least money, and hold each size once.
+part of bands
+
+spec fn StartingPrices.is_best(self, split: Split, first: Int, allowed: Int) -> Bool {
+  @gives(split.bands, first)
+    and split.bands.size <= allowed
+    and split.cents == takings(split.bands)
+    and every other: List<Band> {
+      if @allows(other, first) and other.size <= allowed {
+        (takings(split.bands), split.bands.size) <= (takings(other), other.size)
+      }
+    }
+}
+
+spec fn StartingPrices.are_best(self, splits: [Split], allowed: Int) -> Bool {
+  splits.size == @prices.size
+    and every index, split in splits { @is_best(split, @smallest + index, allowed) }
+}
+
+// The takings and the number of bands, for one band and then the best split of what it leaves.
+spec fn StartingPrices.score(self, first: Int, last: Int, rests: [Split]) -> (Int, Int) {
+  cents = @cents_at(first) * range_list(first, last + 1).sum()
+  rest = rests.get(last + 1 - @smallest) else return (cents, 1)
+  (cents + rest.cents, 1 + rest.bands.size)
+}
+
+proof fn no_split_beats_its_score(
+  starting: StartingPrices,
+  bands: List<Band>,
+  first: Int,
+  rests: [Split],
+  allowed: Int,
+) {
+  require starting.are_best(rests, allowed) and starting.smallest <= first
+  require starting.allows(bands, first) and bands.size <= allowed + 1
+  claim starting.score(first, bands[0].last, rests) <= (takings(bands), bands.size)
+
+  spec last = bands[0].last
+  spec rest = bands.without(0)
+  sum_of_sizes(first, last + 1)
+  prove takings(bands)
+    >= starting.cents_at(first) * range_list(first, last + 1).sum() + takings(rest)
+  if bands.size > 1 {
+    rest_is_split(bands, first, starting.smallest + starting.prices.size - 1)
+    prove starting.allows(rest, last + 1)
+    prove starting.is_best(rests[last + 1 - starting.smallest], last + 1, allowed)
+  }
+}
+
+proof fn sum_of_sizes(first: Int, end: Int) {
+  require 0 <= first <= end
+  claim 2 * range_list(first, end).sum() == (first + end - 1) * (end - first)
+  claim range_list(first, end).sum() >= 0
+}
+
+proof fn bands_are_in_order(bands: [Band], first: Int, last: Int) {
+  require is_split(bands, first, last)
+  claim every later in 0..bands.size {
+    every earlier in 0..later { bands[earlier].last < bands[later].first }
+  }
+}
+
+proof fn rest_is_split(bands: [Band], first: Int, last: Int) {
+  require is_split(bands, first, last) and bands.size > 1
+  claim is_split(bands[1..], bands[0].last + 1, last)
+
+  bands_are_in_order(bands, first, last)
+}
+
+proof fn no_more_bands_than_sizes(bands: [Band], first: Int, last: Int) {
+  require is_split(bands, first, last)
+  claim bands.size <= last - first + 1
+
+  if bands.size > 1 {
+    rest_is_split(bands, first, last)
+    no_more_bands_than_sizes(bands[1..], bands[0].last + 1, last)
+  }
+}
+
+pub proof fn each_size_is_in_one_band(bands: [Band], first: Int, last: Int, size: Int) {
+  require is_split(bands, first, last)
+  claim bands.count(band => band.first <= size <= band.last)
+    == if first <= size <= last { 1 } else { 0 }
+
+  if bands.size > 1 {
+    rest_is_split(bands, first, last)
+    each_size_is_in_one_band(bands[1..], bands[0].last + 1, last, size)
+  }
+}
