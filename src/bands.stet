@@ -6,6 +6,8 @@ part proofs/bands
 
 pub data Band { first: Count, last: Count, price: Price }
 
+pub spec fn Band.holds(self, size: Int) -> Bool { @first <= size <= @last }
+
 // For each size from `smallest` up, the price of a band that starts there.
 pub data StartingPrices { smallest: Count, prices: List<Price> } where not prices.is_empty()
 

@@ -1,8 +1,13 @@
 // A price sheet: bands of party sizes, and a supplement for those who ask for a separate room.
-import ./bands { Band, StartingPrices }
+import ./bands { Band, StartingPrices, each_size_is_in_one_band, is_split, takings }
+import ./bill { Bill }
 import ./money { Money, Price, plus, times }
-import ./party_costs { PartyCost, cost_every_party, lowest_price }
+import ./party_costs {
+  PartyCost, cents_paid, cost_every_party, has_every_party, is_enough, is_lowest, lowest_price,
+}
+import ./old_pricing { OldPricing }
 import ./people { Party }
+import ./plan { Plan }
 import ./supplement { single_supplement }
 import ./tour { Count, Tour }
 
@@ -16,14 +21,70 @@ pub type Sheet {
   pub readonly supplement: Price,
   costs: List<PartyCost>,
 }
+  claim every band in @bands { is_lowest(band.price, @costs, band.first, @supplement) }
 
 pub fn Sheet.new(tour: Tour, smallest: Count, largest: Count, banding: Banding) -> Sheet {
   require smallest <= largest
 
+  // Every party is on the sheet, with Python's own markup of its own bill.
+  claim if succeeds { has_every_party(result.costs, smallest, largest) }
+  claim if succeeds {
+    every cost in result.costs { cost.is_billed_for(tour) }
+  }
+
+  claim if succeeds {
+    markup = tour.old_pricing.markup_percent
+    every cost in result.costs {
+      OldPricing.add_markup(cost.group_cost, 1, markup) returned cost.marked_up
+    }
+  }
+
+  claim if succeeds { single_supplement(tour) returned result.supplement }
+
+  // No party is a loss.
+  claim if succeeds {
+    every party: Party {
+      every band in result.bands {
+        if band.holds(party.guests) and party.separate <= party.guests {
+          Plan.new(tour, party) returns plan
+            and Bill.new(plan) returns bill
+            and cents_paid(party, band.price, result.supplement) >= bill.total.units
+        }
+      }
+    }
+  }
+
+  claim if succeeds { is_split(result.bands, smallest, largest) }
+  claim if succeeds {
+    every size: Int {
+      result.bands.count(band => band.holds(size))
+        == if smallest <= size <= largest { 1 } else { 0 }
+    }
+  }
+
+  claim if succeeds and banding is :starting_at(breaks) {
+    result.bands.size == breaks.size + 1
+      and every index, size in breaks { result.bands[index + 1].first == size }
+  }
+
+  // No other bands with prices that are high enough take less, or as much with fewer bands.
+  claim if succeeds and banding is :at_most(limit) {
+    result.bands.size <= limit and every other: List<Band> {
+      if is_split(other, smallest, largest) and other.size <= limit and result.would_cover(other) {
+        (takings(result.bands), result.bands.size) <= (takings(other), other.size)
+      }
+    }
+  }
+
   supplement = single_supplement(tour)
   costs = cost_every_party(tour, smallest, largest)
   var prices = List<Price>()
-  for first in smallest..=largest { prices.push(lowest_price(costs, first, supplement)) }
+  for first in smallest..=largest {
+    invariant prices.size == first - smallest
+    invariant every index, price in prices { is_lowest(price, costs, smallest + index, supplement) }
+
+    prices.push(lowest_price(costs, first, supplement))
+  }
 
   starting = StartingPrices { smallest, prices }
   bands = match banding {
@@ -31,13 +92,57 @@ pub fn Sheet.new(tour: Tour, smallest: Count, largest: Count, banding: Banding) 
     :starting_at(breaks) => starting.bands_at(breaks)
   }
 
+  prove every size: Int {
+    bands.count(band => band.holds(size)) == if smallest <= size <= largest { 1 } else { 0 }
+  } by {
+    each_size_is_in_one_band(bands, smallest, largest, size)
+  }
+
   Sheet { bands, supplement, costs }
+}
+
+spec fn Sheet.would_cover(self, bands: [Band]) -> Bool {
+  every band in bands { is_enough(band.price, @costs, band.first, @supplement) }
+}
+
+pub proof fn prices_never_rise(sheet: Sheet, band: Band, later: Band) {
+  require sheet.bands.has(band) and sheet.bands.has(later) and band.first <= later.first
+  claim later.price <= band.price
+
+  prove is_enough(band.price, sheet.costs, later.first, sheet.supplement)
+}
+
+spec fn Sheet.margin_cents(self, band: Band, cost: PartyCost) -> Int {
+  cents_paid(cost.party, band.price, @supplement) - cost.group_cost.units
 }
 
 // A tie goes to the smaller party, and then to fewer separate rooms.
 pub fn Sheet.lowest_margin(self, band: Band) -> Margin {
+  claim if succeeds {
+    band.holds(result.party.guests) and any cost in @costs {
+      cost.party == result.party and result.amount.units == @margin_cents(band, cost)
+    }
+  }
+
+  claim if succeeds {
+    every cost in @costs {
+      if band.holds(cost.party.guests) {
+        (result.amount.units, result.party.guests, result.party.separate)
+          <= (@margin_cents(band, cost), cost.party.guests, cost.party.separate)
+      }
+    }
+  }
+
   var margins = List<Margin>()
-  for cost in @costs {
+  for index, cost in @costs {
+    invariant every seen in @costs[..index] {
+      if band.holds(seen.party.guests) {
+        any margin in margins {
+          margin.party == seen.party and margin.amount.units == @margin_cents(band, seen)
+        }
+      }
+    }
+
     party = cost.party
     if band.first <= party.guests <= band.last {
       paid = plus(times(band.price, party.guests), times(@supplement, party.separate))

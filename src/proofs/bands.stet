@@ -79,8 +79,7 @@ proof fn no_more_bands_than_sizes(bands: [Band], first: Int, last: Int) {
 
 pub proof fn each_size_is_in_one_band(bands: [Band], first: Int, last: Int, size: Int) {
   require is_split(bands, first, last)
-  claim bands.count(band => band.first <= size <= band.last)
-    == if first <= size <= last { 1 } else { 0 }
+  claim bands.count(band => band.holds(size)) == if first <= size <= last { 1 } else { 0 }
 
   if bands.size > 1 {
     rest_is_split(bands, first, last)
