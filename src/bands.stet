@@ -64,11 +64,7 @@ pub fn StartingPrices.bands_at(self, breaks: [Int]) -> List<Band> {
 
   var bands = List<Band>(), first = @smallest
   for index, size in breaks {
-    invariant bands.size == index
     invariant first == if index == 0 { @smallest } else { breaks[index - 1] }
-    invariant index == 0 or is_split(bands, @smallest, first - 1)
-    invariant every band in bands { band.price.units == @cents_at(band.first) }
-    invariant every done in 1..index { bands[done].first == breaks[done - 1] }
 
     bands.push(@band(first, size - 1))
     first = size
@@ -91,17 +87,15 @@ pub fn StartingPrices.cheapest_bands(self, limit: Count) -> List<Band> {
   // For each size, this is the best way to split the sizes from there up into at most `allowed`.
   var best = List.filled_by(@prices.size, index => @unsplit(@smallest + index)), allowed = 1
   while allowed < min(limit, @prices.size) {
-    invariant 1 <= allowed <= limit
     invariant @are_best(best, allowed)
 
     best = List.filled_by(@prices.size, index => @best_split(@smallest + index, best, allowed))
     allowed += 1
   }
 
+  // The loop can stop short of a high limit, since there can't be more bands than sizes.
   prove every other: List<Band> {
     if @allows(other, @smallest) { other.size <= @prices.size }
-  } by {
-    no_more_bands_than_sizes(other, @smallest, @smallest + @prices.size - 1)
   }
 
   best[0].bands

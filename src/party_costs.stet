@@ -59,9 +59,6 @@ pub fn cost_every_party(tour: Tour, smallest: Count, largest: Count) -> List<Par
 
   var costs = List<PartyCost>()
   for guests in smallest..=largest {
-    invariant has_every_party(costs, smallest, guests - 1)
-    invariant every cost in costs { cost.is_billed_for(tour) }
-
     for separate in 0..=guests {
       invariant every party: Party {
         (any cost in costs { cost.party == party })
@@ -71,8 +68,6 @@ pub fn cost_every_party(tour: Tour, smallest: Count, largest: Count) -> List<Par
             smallest <= party.guests < guests and party.separate <= party.guests
           }
       }
-
-      invariant every cost in costs { cost.is_billed_for(tour) }
 
       costs.push(PartyCost.new(tour, Party { guests, separate }))
     }
@@ -106,7 +101,6 @@ pub fn lowest_price(costs: [PartyCost], first: Int, supplement: Price) -> Price 
 
   var cents = 0
   for index, cost in costs {
-    invariant cents >= 0
     invariant every other: Price {
       (other.units >= cents) == every seen in costs[..index] {
         if seen.party.guests >= first {

@@ -2,10 +2,10 @@
 import ./bands { Band, StartingPrices, each_size_is_in_one_band, is_split, takings }
 import ./bill { Bill }
 import ./money { Money, Price, plus, times }
+import ./old_pricing { OldPricing }
 import ./party_costs {
   PartyCost, cents_paid, cost_every_party, has_every_party, is_enough, is_lowest, lowest_price,
 }
-import ./old_pricing { OldPricing }
 import ./people { Party }
 import ./plan { Plan }
 import ./supplement { single_supplement }
@@ -109,6 +109,7 @@ pub proof fn prices_never_rise(sheet: Sheet, band: Band, later: Band) {
   require sheet.bands.has(band) and sheet.bands.has(later) and band.first <= later.first
   claim later.price <= band.price
 
+  // The earlier price covers the later band's parties too, and the later is the lowest that does.
   prove is_enough(band.price, sheet.costs, later.first, sheet.supplement)
 }
 

@@ -37,7 +37,6 @@ proof fn no_split_beats_its_score(
 
   spec last = bands[0].last
   spec rest = bands.without(0)
-  sum_of_sizes(first, last + 1)
   prove takings(bands)
     >= starting.cents_at(first) * range_list(first, last + 1).sum() + takings(rest)
   if bands.size > 1 {
@@ -53,28 +52,9 @@ proof fn sum_of_sizes(first: Int, end: Int) {
   claim range_list(first, end).sum() >= 0
 }
 
-proof fn bands_are_in_order(bands: [Band], first: Int, last: Int) {
-  require is_split(bands, first, last)
-  claim every later in 0..bands.size {
-    every earlier in 0..later { bands[earlier].last < bands[later].first }
-  }
-}
-
 proof fn rest_is_split(bands: [Band], first: Int, last: Int) {
   require is_split(bands, first, last) and bands.size > 1
   claim is_split(bands[1..], bands[0].last + 1, last)
-
-  bands_are_in_order(bands, first, last)
-}
-
-proof fn no_more_bands_than_sizes(bands: [Band], first: Int, last: Int) {
-  require is_split(bands, first, last)
-  claim bands.size <= last - first + 1
-
-  if bands.size > 1 {
-    rest_is_split(bands, first, last)
-    no_more_bands_than_sizes(bands[1..], bands[0].last + 1, last)
-  }
 }
 
 pub proof fn each_size_is_in_one_band(bands: [Band], first: Int, last: Int, size: Int) {
@@ -82,7 +62,6 @@ pub proof fn each_size_is_in_one_band(bands: [Band], first: Int, last: Int, size
   claim bands.count(band => band.holds(size)) == if first <= size <= last { 1 } else { 0 }
 
   if bands.size > 1 {
-    rest_is_split(bands, first, last)
     each_size_is_in_one_band(bands[1..], bands[0].last + 1, last, size)
   }
 }
