@@ -1,6 +1,6 @@
 # Tour prices by group size
 
-Costs a tour by the rooms, vehicles, guides, pack animals and nightly fees that each party really needs. It finds the sizes that the company's per-head pricing quoted at a loss, and names the resource behind each jump in the cost per traveler. The old quotes and the markup come from the older Python module, legacy/tour_pricing.py.
+Costs a tour by the rooms, vehicles, guides, pack animals and nightly fees that each party really needs. It finds the sizes that the company's per-head pricing quoted at a loss, and names the resource behind each jump in the cost per traveler. It also prints a price sheet for agents. The old quotes and the markup come from the older Python module, legacy/tour_pricing.py.
 
 ## Running it
 
@@ -32,13 +32,41 @@ To see one party's costs day by day:
 
     tmp/tour-prices itemize examples/druk-path.json --guests 7 --separate 2 --places
 
-`--places` adds who sits and sleeps where. In either command, `--separate 2` says that guests 1 and 2 asked for separate rooms.
+`--places` adds who sits and sleeps where. In `compare` and `itemize`, `--separate 2` says that guests 1 and 2 asked for separate rooms.
 
 One mix of vehicles serves the whole tour. It's the one that makes the whole bill lowest, counting hire, drivers' wages, staff rooms and the fees per person that drivers pay. A tie goes to fewer vehicles, and then to the kinds listed first. If a small vehicle costs less per seat than a large one, the choice takes time and memory that grow with the square of the party's size: about 300 MB for 10,000 guests.
 
 Drivers stay for the whole tour, including a trek. They're paid, lodged and charged fees per person throughout, and the animals carry nothing for them. A company that sends its drivers home will pay less than is shown.
 
 The exit code is 0 even if losses are found, 1 if the tour can't be costed, 2 for a wrong option, an unreadable file or a missing tour-prices.foreign, and 3 if output was lost. A closed pipe, as after `| head`, gives 141.
+
+## The price sheet
+
+    tmp/tour-prices sheet examples/druk-path.json
+
+That prints:
+
+    Druk Path trek
+
+    Guests     Price  Lowest margin
+         1  2,546.00         189.00  1 guest, 0 separate
+       2-4  1,700.00         263.00  2 guests, 1 separate
+      5-10  1,274.00         502.00  5 guests, 0 separate
+     11-16  1,205.00       1,149.00  11 guests, 0 separate
+
+    Single supplement: 130.00
+
+Every guest pays the price of the band that holds the party's size, and each who asked for a separate room also pays the supplement. A margin is what a party pays, less its group cost. Each row names the party with the band's lowest.
+
+A band's price is the lowest whole amount at which every party from its first size up to `--to` pays its marked-up cost, with any number of separate rooms. So prices never rise down the sheet, and a higher `--to` can raise them. The supplement is the old markup's price for two travelers, on two singles less one twin over all the nights, or on 0 if that's negative.
+
+| Option | What it does |
+|-|-|
+| `--from N`, `--to N` | The sizes, which are 1 to 16 by default. |
+| `--bands N` | Allows at most N bands, or 4 by default, and chooses those that take the least money from one party of each size with no separate rooms. A tie goes to fewer bands, and then to those that end soonest. |
+| `--breaks 4,7,10` | Instead of that, starts one band at `--from` and one at each listed size. Each has to be above the one before, above `--from` and at most `--to`. |
+
+Every party is costed in full, so the time grows with the cube of `--to`. The example takes about 0.6 seconds up to 100 guests, and 30 seconds up to 500.
 
 ## The tour file
 
@@ -81,8 +109,19 @@ The proofs start from a tour that has been read and a party, and stop at the num
 - Every rise in the cost per traveler has at least one resource behind it. Those found are exactly the ones whose own cost per traveler rose, each once, from the largest rise to the smallest.
 - The changes found for a resource, such as `driver 1 -> 2`, are exactly the names whose number differs between the two bills on some day, with both numbers. That two things under one resource never share a name is only tested.
 
-**Checked on every call:** a new quote covers the group's cost. If Python's markup doesn't, the command stops with an error.
+**The price sheet**
 
-**Only tested:** the Python module and src/old_pricing.py, reading the tour file and the options, that each size asked for is costed and compared with the next, that a valid tour isn't refused, the order of equal rises, which mix is hired when both cost and number of vehicles tie, and printing.
+These hold whenever a sheet is made.
 
-src/model.tests compares the costing with a plain model, on generated tours of 1 to 9 days and up to 4 kinds of vehicle, with or without a last night. The model costs the whole tour with every mix, and one test draws prices that make many of them tie. src/report_model.tests runs both commands on such tours, and compares every word that they print with the model's.
+- No party on the sheet pays less than its marked-up cost, or than the group cost that `itemize` works out, however many of its guests ask for separate rooms. The marked-up cost is Python's answer for that group cost and one traveler. That it's no lower than the group cost is checked on every call.
+- Each band's price is the lowest whole amount that covers every party from its first size up to the sheet's largest.
+- Every size is in exactly one band, and a larger party never has a higher price.
+- Chosen bands keep to the limit. No other choice within it takes less money, or the same with fewer bands. Given bands start at exactly the smallest size and the breaks.
+- The supplement is Python's answer for two travelers and two singles less one twin over all the nights, or 0 if that total is negative.
+- A band's lowest margin is the lowest among its own parties, with ties to the smaller party and then to fewer separate rooms.
+
+**Checked on every call:** a new quote, and each marked-up cost behind a sheet, covers the group's cost. If Python's markup doesn't, the command stops with an error.
+
+**Only tested:** the Python module and src/old_pricing.py, reading the tour file and the options, that each size asked for is costed and compared with the next, that a valid tour isn't refused, the order of equal rises, which mix is hired when both cost and number of vehicles tie, which bands are chosen when both money and number of bands tie, and printing.
+
+src/model.tests compares the costing with a plain model, on generated tours of 1 to 9 days and up to 4 kinds of vehicle, with or without a last night. The model costs the whole tour with every mix, and one test draws prices that make many of them tie. src/report_model.tests runs all three commands on such tours, and compares every word that they print with the model's. For a sheet, the model tries every way to split up to 9 sizes into bands.
