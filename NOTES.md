@@ -14,9 +14,10 @@ None.
 8. Each item is under its own day and resource.
 9. No other mix of the tour's vehicles that seats everyone would give the party a lower group cost.
 10. Listing one more kind of vehicle never raises any party's cost.
-11. No party on a price sheet pays less than its marked-up cost, or than the group cost that `itemize` shows, however many of its guests ask for separate rooms.
+11. No party on a price sheet pays less than its marked-up cost, or than the group cost that `itemize` shows, however many of its guests ask for separate rooms, and even if its leader travels free.
 12. Every size on a price sheet is in exactly one band, and a larger party never has a higher price.
 13. Where the program chooses the bands, no other choice within the limit takes less money.
+14. With `--free-from N`, a party of N or more pays for exactly one place fewer than it has guests, and a smaller party pays for every place. Without it, every party pays for every place.
 
 ## Other rules
 - legacy/tour_pricing.py, as it stands, is the company's real pricing module.
@@ -33,9 +34,11 @@ None.
 - Beside a jump, things are counted by name for each day, so drivers count together whatever their wages. A change that's the same on several days is listed once.
 - Costs per guest are rounded only to be shown. Losses and jumps are decided on exact amounts.
 - A tour file is refused if it has an unknown field, or gives one name to two vehicles, two lodgings or two fees of the same night. Capitals, and spaces at either end, don't make it another name. A day's `night` still has to be spelled exactly as its lodging is.
-- On a price sheet, every guest pays the price of the band that holds the party's size. Those who asked for a separate room also pay the supplement, and a guest who's just left over doesn't.
+- On a price sheet, every guest but a free leader pays the price of the band that holds the party's size. Those who asked for a separate room also pay the supplement, even a free leader, and a guest who's just left over doesn't.
+- A free leader counts as a guest in the party's size, its band and its group cost.
+- `--free-from` is at least 2 and at most `--to`. It may be below `--from`, and then every party on the sheet has a free place, and the last line still gives the number as it was asked for.
 - The supplement is the old markup's price for two travelers, on two singles less one twin over all the nights. A night when singles are cheaper counts against the others, and a negative total counts as 0.
-- A party's marked-up cost is the old markup's price for its group cost and one traveler. A band's price is the lowest whole amount that covers that for every party from the band's first size up to `--to`, with any number of separate rooms.
-- Chosen bands take the least money from one party of each size with no separate rooms. A tie goes to fewer bands, then to the sheet whose first band ends soonest, then its second, and so on. Bands given by `--breaks` are kept even where neighbors have the same price.
+- A party's marked-up cost is the old markup's price for its group cost and one traveler. A band's price is the lowest whole amount that covers that for every party from the band's first size up to `--to`, with any number of separate rooms. The guests who pay have to cover a free leader's place, so `--free-from` can raise prices, even in bands below it.
+- Chosen bands take the least money from one party of each size with no separate rooms, counting only the places that are paid for. A tie goes to fewer bands, then to the sheet whose first band ends soonest, then its second, and so on. Bands given by `--breaks` are kept even where neighbors have the same price.
 - A band's lowest margin is among its own parties. A tie goes to the smaller party, then to fewer separate rooms.
 - `--breaks` takes only digits and commas, so a sign, a space or an empty entry is a wrong option.
