@@ -1,6 +1,7 @@
 // What each party on a price sheet costs, and the lowest price that covers it. Nothing is proved
 // about the Python, so every party is costed and marked up, and none is inferred from another.
 import ./bill { Bill }
+import ./free_place { FreeFrom, paying_guests, places_paid }
 import ./money { Money, Overflow, Price, times }
 import ./old_pricing { OldPricing }
 import ./people { Party }
@@ -76,35 +77,52 @@ pub fn cost_every_party(tour: Tour, smallest: Count, largest: Count) -> List<Par
   costs
 }
 
-pub spec fn cents_paid(party: Party, price: Price, supplement: Price) -> Int {
-  price.units * party.guests + supplement.units * party.separate
+pub spec fn cents_paid(party: Party, price: Price, supplement: Price, free_from: FreeFrom?) -> Int {
+  price.units * places_paid(party.guests, free_from) + supplement.units * party.separate
 }
 
 // It's a whole amount, at which each party of `first` guests or more pays its marked-up cost.
-pub spec fn is_enough(price: Price, costs: [PartyCost], first: Int, supplement: Price) -> Bool {
+pub spec fn is_enough(
+  price: Price,
+  costs: [PartyCost],
+  first: Int,
+  supplement: Price,
+  free_from: FreeFrom?,
+) -> Bool {
   price.units % 100 == 0 and every cost in costs {
     if cost.party.guests >= first {
-      cents_paid(cost.party, price, supplement) >= cost.marked_up.units
+      cents_paid(cost.party, price, supplement, free_from) >= cost.marked_up.units
     }
   }
 }
 
-pub spec fn is_lowest(price: Price, costs: [PartyCost], first: Int, supplement: Price) -> Bool {
-  is_enough(price, costs, first, supplement) and every other: Price {
-    if is_enough(other, costs, first, supplement) { price <= other }
+pub spec fn is_lowest(
+  price: Price,
+  costs: [PartyCost],
+  first: Int,
+  supplement: Price,
+  free_from: FreeFrom?,
+) -> Bool {
+  is_enough(price, costs, first, supplement, free_from) and every other: Price {
+    if is_enough(other, costs, first, supplement, free_from) { price <= other }
   }
 }
 
 // The price of a band that starts at `first`.
-pub fn lowest_price(costs: [PartyCost], first: Int, supplement: Price) -> Price {
-  claim if succeeds { is_lowest(result, costs, first, supplement) }
+pub fn lowest_price(
+  costs: [PartyCost],
+  first: Int,
+  supplement: Price,
+  free_from: FreeFrom? = none,
+) -> Price {
+  claim if succeeds { is_lowest(result, costs, first, supplement, free_from) }
 
   var cents = 0
   for index, cost in costs {
     invariant every other: Price {
       (other.units >= cents) == every seen in costs[..index] {
         if seen.party.guests >= first {
-          cents_paid(seen.party, other, supplement) >= seen.marked_up.units
+          cents_paid(seen.party, other, supplement, free_from) >= seen.marked_up.units
         }
       }
     }
@@ -112,7 +130,7 @@ pub fn lowest_price(costs: [PartyCost], first: Int, supplement: Price) -> Price 
     party = cost.party
     left_to_pay = cost.marked_up.units - i128(supplement.units) * party.separate
     if party.guests >= first and left_to_pay > 0 {
-      cents = max(cents, Int(left_to_pay).ceil_div(party.guests))
+      cents = max(cents, Int(left_to_pay).ceil_div(paying_guests(party.guests, free_from)))
     }
   }
 

@@ -43,3 +43,14 @@ test "a price covers larger parties, and not smaller ones" {
 test "a price that doesn't fit is a failure" {
   expect lowest_price([costing(1, 0, Money.units(Int.max_value()))], 1, 0) fails Overflow {}
 }
+
+test "those who pay cover a free leader's place, even in a band of smaller parties" {
+  costs = [costing(3, 0, 300), costing(4, 0, 360)]
+  expect lowest_price(costs, 3, 0) == 100
+  expect lowest_price(costs, each(3, 4), 0, free_from: 4) == 120
+  expect lowest_price(costs, 3, 0, free_from: 3) == 150
+}
+
+test "a free leader with a separate room brings in the supplement" {
+  expect lowest_price([costing(2, 2, 260)], 2, 30, free_from: 2) == 200
+}

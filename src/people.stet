@@ -1,8 +1,8 @@
 // Who goes on a tour.
 import ./tour { Count }
 
-// The paying guests. The first `separate` of them asked for separate rooms, which is all of them if
-// the party is no larger than that.
+// The guests, including a leader who travels free. The first `separate` of them asked for separate
+// rooms, which is all of them if the party is no larger than that.
 pub data Party { guests: Count, separate: Size = 0 }
 
 // A party with its staff.

@@ -21,7 +21,7 @@ pub type Sheet {
   pub readonly supplement: Price,
   costs: List<PartyCost>,
 }
-  claim every band in @bands { is_lowest(band.price, @costs, band.first, @supplement) }
+  claim every band in @bands { is_lowest(band.price, @costs, band.first, @supplement, none) }
 
 pub fn Sheet.new(tour: Tour, smallest: Count, largest: Count, banding: Banding) -> Sheet {
   require smallest <= largest
@@ -48,7 +48,7 @@ pub fn Sheet.new(tour: Tour, smallest: Count, largest: Count, banding: Banding) 
         if band.holds(party.guests) and party.separate <= party.guests {
           Plan.new(tour, party) returns plan
             and Bill.new(plan) returns bill
-            and cents_paid(party, band.price, result.supplement) >= bill.total.units
+            and cents_paid(party, band.price, result.supplement, none) >= bill.total.units
         }
       }
     }
@@ -81,7 +81,9 @@ pub fn Sheet.new(tour: Tour, smallest: Count, largest: Count, banding: Banding) 
   var prices = List<Price>()
   for first in smallest..=largest {
     invariant prices.size == first - smallest
-    invariant every index, price in prices { is_lowest(price, costs, smallest + index, supplement) }
+    invariant every index, price in prices {
+      is_lowest(price, costs, smallest + index, supplement, none)
+    }
 
     prices.push(lowest_price(costs, first, supplement))
   }
@@ -102,7 +104,7 @@ pub fn Sheet.new(tour: Tour, smallest: Count, largest: Count, banding: Banding) 
 }
 
 spec fn Sheet.would_cover(self, bands: [Band]) -> Bool {
-  every band in bands { is_enough(band.price, @costs, band.first, @supplement) }
+  every band in bands { is_enough(band.price, @costs, band.first, @supplement, none) }
 }
 
 pub proof fn prices_never_rise(sheet: Sheet, band: Band, later: Band) {
@@ -110,11 +112,11 @@ pub proof fn prices_never_rise(sheet: Sheet, band: Band, later: Band) {
   claim later.price <= band.price
 
   // The earlier price covers the later band's parties too, and the later is the lowest that does.
-  prove is_enough(band.price, sheet.costs, later.first, sheet.supplement)
+  prove is_enough(band.price, sheet.costs, later.first, sheet.supplement, none)
 }
 
 spec fn Sheet.margin_cents(self, band: Band, cost: PartyCost) -> Int {
-  cents_paid(cost.party, band.price, @supplement) - cost.group_cost.units
+  cents_paid(cost.party, band.price, @supplement, none) - cost.group_cost.units
 }
 
 // A tie goes to the smaller party, and then to fewer separate rooms.
