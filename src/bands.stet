@@ -1,4 +1,5 @@
 // Splits a run of party sizes into bands.
+import ./free_place { FreeFrom, places_paid }
 import ./money { Price }
 import ./tour { Count }
 
@@ -9,7 +10,8 @@ pub data Band { first: Count, last: Count, price: Price }
 pub spec fn Band.holds(self, size: Int) -> Bool { @first <= size <= @last }
 
 // For each size from `smallest` up, the price of a band that starts there.
-pub data StartingPrices { smallest: Count, prices: List<Price> } where not prices.is_empty()
+pub data StartingPrices { smallest: Count, prices: List<Price>, free_from: FreeFrom? = none }
+  where not prices.is_empty()
 
 fn StartingPrices.largest(self) -> Count { @smallest + (@prices.size - 1) }
 
@@ -26,9 +28,14 @@ pub spec fn is_split(bands: [Band], first: Int, last: Int) -> Bool {
     and every index in 1..bands.size { bands[index].first == bands[index - 1].last + 1 }
 }
 
+// How many places are paid for by one party of each size from `first` to `last`.
+pub spec fn places_sold(first: Int, last: Int, free_from: FreeFrom?) -> Int {
+  range_list(first, last + 1).sum(size => places_paid(size, free_from))
+}
+
 // What one party of each size pays, with no separate rooms.
-pub spec fn takings(bands: [Band]) -> Int {
-  bands.sum(band => band.price.units * range_list(band.first, band.last + 1).sum())
+pub spec fn takings(bands: [Band], free_from: FreeFrom?) -> Int {
+  bands.sum(band => band.price.units * places_sold(band.first, band.last, free_from))
 }
 
 pub spec fn StartingPrices.cents_at(self, size: Int) -> Int {
@@ -80,7 +87,7 @@ pub fn StartingPrices.cheapest_bands(self, limit: Count) -> List<Band> {
   claim @gives(result, @smallest) and result.size <= limit
   claim every other: List<Band> {
     if @allows(other, @smallest) and other.size <= limit {
-      (takings(result), result.size) <= (takings(other), other.size)
+      (takings(result, @free_from), result.size) <= (takings(other, @free_from), other.size)
     }
   }
 
@@ -109,7 +116,7 @@ fn StartingPrices.unsplit(self, first: Count) -> Split {
   claim @is_best(result, first, 1)
 
   band = @band(first, @largest())
-  Split { cents: band.cents_taken(), bands: [band] }
+  Split { cents: band.cents_taken(@free_from), bands: [band] }
 }
 
 // The sizes from `first` up are either one band, or a band that's followed by one of `rests`.
@@ -119,7 +126,7 @@ fn StartingPrices.best_split(self, first: Count, rests: [Split], allowed: Int) -
   proved require allowed >= 1 and @are_best(rests, allowed)
   claim @is_best(result, first, allowed + 1)
 
-  var best_last = @largest(), best_score = (@band(first, best_last).cents_taken(), 1)
+  var best_last = @largest(), best_score = (@band(first, best_last).cents_taken(@free_from), 1)
   for last in first..@largest() {
     invariant first <= best_last <= @largest()
     invariant best_score == @score(first, best_last, rests)
@@ -127,7 +134,7 @@ fn StartingPrices.best_split(self, first: Count, rests: [Split], allowed: Int) -
     invariant every tried in first..last { best_score <= @score(first, tried, rests) }
 
     rest = rests[last + 1 - @smallest]
-    score = (@band(first, last).cents_taken() + rest.cents, 1 + rest.bands.size)
+    score = (@band(first, last).cents_taken(@free_from) + rest.cents, 1 + rest.bands.size)
     if score < best_score {
       best_last = last
       best_score = score
@@ -136,7 +143,7 @@ fn StartingPrices.best_split(self, first: Count, rests: [Split], allowed: Int) -
 
   prove every other: List<Band> {
     if @allows(other, first) and other.size <= allowed + 1 {
-      best_score <= (takings(other), other.size)
+      best_score <= (takings(other, @free_from), other.size)
     }
   } by {
     no_split_beats_its_score(self, other, first, rests, allowed)
@@ -148,11 +155,17 @@ fn StartingPrices.best_split(self, first: Count, rests: [Split], allowed: Int) -
   Split { cents: best_score.0, bands: [@band(first, best_last)] + rest.bands }
 }
 
-fn Band.cents_taken(self) -> i128 {
+fn Band.cents_taken(self, free_from: FreeFrom?) -> i128 {
   require @first <= @last
-  claim result == @price.units * range_list(@first, @last + 1).sum()
+  claim result == @price.units * places_sold(@first, @last, free_from)
 
   proof sum_of_sizes(@first, @last + 1)
   guests = (i128(@first) + @last) * (@last - @first + 1) / 2
-  guests * @price.units
+  leaders = if free_from is some(size) and size <= @last {
+    @last - max(size, @first) + 1
+  } else {
+    0
+  }
+
+  (guests - leaders) * @price.units
 }

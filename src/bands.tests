@@ -40,3 +40,20 @@ test "bands whose takings don't fit in a price just lose" {
   starting = StartingPrices { smallest: 1, prices: [90_000_000_000_000_000, 1, 1] }
   expect starting.cheapest_bands(2).map(band => band.last) == [1, 3]
 }
+
+test "a free place brings in nothing, so it can change which bands take the least" {
+  // A break at 2 saves 5 x 5, and one at 3 saves 9 x 3. A free place makes those 5 x 4 and 9 x 2.
+  var starting = StartingPrices { smallest: 1, prices: [20, 15, 11] }
+  expect spans(starting.cheapest_bands(2)) == "1-2 at 20, 3-3 at 11"
+
+  starting.free_from = 3
+  expect spans(starting.cheapest_bands(2)) == "1-1 at 20, 2-3 at 15"
+}
+
+test "a band loses one place for each of its sizes with a free leader" {
+  band = Band { first: 4, last: 6, price: 1 }
+  expect band.cents_taken(each(none, 7)) == 1500
+  expect band.cents_taken(6) == 1400
+  expect band.cents_taken(5) == 1300
+  expect band.cents_taken(each(2, 4)) == 1200
+}

@@ -71,7 +71,7 @@ pub fn Sheet.new(tour: Tour, smallest: Count, largest: Count, banding: Banding) 
   claim if succeeds and banding is :at_most(limit) {
     result.bands.size <= limit and every other: List<Band> {
       if is_split(other, smallest, largest) and other.size <= limit and result.would_cover(other) {
-        (takings(result.bands), result.bands.size) <= (takings(other), other.size)
+        (takings(result.bands, none), result.bands.size) <= (takings(other, none), other.size)
       }
     }
   }

@@ -4,10 +4,11 @@ part of bands
 spec fn StartingPrices.is_best(self, split: Split, first: Int, allowed: Int) -> Bool {
   @gives(split.bands, first)
     and split.bands.size <= allowed
-    and split.cents == takings(split.bands)
+    and split.cents == takings(split.bands, @free_from)
     and every other: List<Band> {
       if @allows(other, first) and other.size <= allowed {
-        (takings(split.bands), split.bands.size) <= (takings(other), other.size)
+        (takings(split.bands, @free_from), split.bands.size)
+          <= (takings(other, @free_from), other.size)
       }
     }
 }
@@ -19,7 +20,7 @@ spec fn StartingPrices.are_best(self, splits: [Split], allowed: Int) -> Bool {
 
 // The takings and the number of bands, for one band and then the best split of what it leaves.
 spec fn StartingPrices.score(self, first: Int, last: Int, rests: [Split]) -> (Int, Int) {
-  cents = @cents_at(first) * range_list(first, last + 1).sum()
+  cents = @cents_at(first) * places_sold(first, last, @free_from)
   rest = rests.get(last + 1 - @smallest) else return (cents, 1)
   (cents + rest.cents, 1 + rest.bands.size)
 }
@@ -33,12 +34,14 @@ proof fn no_split_beats_its_score(
 ) {
   require starting.are_best(rests, allowed) and starting.smallest <= first
   require starting.allows(bands, first) and bands.size <= allowed + 1
-  claim starting.score(first, bands[0].last, rests) <= (takings(bands), bands.size)
+  claim starting.score(first, bands[0].last, rests)
+    <= (takings(bands, starting.free_from), bands.size)
 
   spec last = bands[0].last
   spec rest = bands.without(0)
-  prove takings(bands)
-    >= starting.cents_at(first) * range_list(first, last + 1).sum() + takings(rest)
+  prove takings(bands, starting.free_from)
+    >= starting.cents_at(first) * places_sold(first, last, starting.free_from)
+      + takings(rest, starting.free_from)
   if bands.size > 1 {
     rest_is_split(bands, first, starting.smallest + starting.prices.size - 1)
     prove starting.allows(rest, last + 1)
