@@ -1,6 +1,6 @@
 // tour-prices compare TOUR [--from N] [--to N] [--separate N]
 // tour-prices itemize TOUR --guests N [--separate N] [--places]
-// tour-prices sheet TOUR [--from N] [--to N] [--bands N | --breaks LIST]
+// tour-prices sheet TOUR [--from N] [--to N] [--bands N | --breaks LIST] [--free-from N]
 //
 // Costs a tour by the rooms, vehicles, guides and pack animals that a party really needs.
 import cli
@@ -10,6 +10,7 @@ import system
 import ./bands { are_breaks }
 import ./bill { Bill }
 import ./comparison_report
+import ./free_place { FreeFrom }
 import ./itemized_report
 import ./money { Overflow }
 import ./people { Party }
@@ -39,15 +40,17 @@ data Itemize {
 } where separate <= guests, "--separate is more than --guests"
 
 data SheetOptions {
-  smallest: Count = 1,  // the smallest party
-  largest: Count = 16,  // the largest party
-  bands: Count?,        // choose at most this many bands, or 4 if it's left out
-  breaks: Breaks?,      // instead, start a band at each of these sizes, as in 4,7,10
+  smallest: Count = 1,   // the smallest party
+  largest: Count = 16,   // the largest party
+  bands: Count?,         // choose at most this many bands, or 4 if it's left out
+  breaks: Breaks?,       // instead, start a band at each of these sizes, as in 4,7,10
+  free_from: FreeFrom?,  // the leader travels free in a party of this size or more
 }
   where smallest <= largest, "--from is above --to",
     bands is none or breaks is none, "--bands can't be used with --breaks",
     breaks is not some(listed) or are_breaks(listed.sizes, smallest, largest),
-    "each of --breaks has to be above the one before, above --from and at most --to"
+    "each of --breaks has to be above the one before, above --from and at most --to",
+    free_from is not some(size) or size <= largest, "--free-from is above --to"
 
 data Breaks { sizes: List<Int> }
 
@@ -95,7 +98,8 @@ fn price_sheet(tour: Tour, options: SheetOptions) -> Text {
     none => :at_most(options.bands else 4)
   }
 
-  sheet_report.write(tour.name, Sheet.new(tour, options.smallest, options.largest, banding))
+  sheet = Sheet.new(tour, options.smallest, options.largest, banding, options.free_from)
+  sheet_report.write(tour.name, sheet)
 }
 
 fn run(command: Command) -> Text {

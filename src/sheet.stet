@@ -1,6 +1,7 @@
 // A price sheet: bands of party sizes, and a supplement for those who ask for a separate room.
 import ./bands { Band, StartingPrices, each_size_is_in_one_band, is_split, takings }
 import ./bill { Bill }
+import ./free_place { FreeFrom, paying_guests }
 import ./money { Money, Price, plus, times }
 import ./old_pricing { OldPricing }
 import ./party_costs {
@@ -19,11 +20,20 @@ pub data Margin { party: Party, amount: Money }
 pub type Sheet {
   pub readonly bands: List<Band>,
   pub readonly supplement: Price,
+  pub readonly free_from: FreeFrom?,
   costs: List<PartyCost>,
 }
-  claim every band in @bands { is_lowest(band.price, @costs, band.first, @supplement, none) }
+  claim every band in @bands {
+    is_lowest(band.price, @costs, band.first, @supplement, @free_from)
+  }
 
-pub fn Sheet.new(tour: Tour, smallest: Count, largest: Count, banding: Banding) -> Sheet {
+pub fn Sheet.new(
+  tour: Tour,
+  smallest: Count,
+  largest: Count,
+  banding: Banding,
+  free_from: FreeFrom? = none,
+) -> Sheet {
   require smallest <= largest
 
   // Every party is on the sheet, with Python's own markup of its own bill.
@@ -40,15 +50,16 @@ pub fn Sheet.new(tour: Tour, smallest: Count, largest: Count, banding: Banding) 
   }
 
   claim if succeeds { single_supplement(tour) returned result.supplement }
+  claim if succeeds { result.free_from == free_from }
 
-  // No party is a loss.
+  // No party is a loss, even with a free leader.
   claim if succeeds {
     every party: Party {
       every band in result.bands {
         if band.holds(party.guests) and party.separate <= party.guests {
           Plan.new(tour, party) returns plan
             and Bill.new(plan) returns bill
-            and cents_paid(party, band.price, result.supplement, none) >= bill.total.units
+            and cents_paid(party, band.price, result.supplement, free_from) >= bill.total.units
         }
       }
     }
@@ -71,7 +82,8 @@ pub fn Sheet.new(tour: Tour, smallest: Count, largest: Count, banding: Banding) 
   claim if succeeds and banding is :at_most(limit) {
     result.bands.size <= limit and every other: List<Band> {
       if is_split(other, smallest, largest) and other.size <= limit and result.would_cover(other) {
-        (takings(result.bands, none), result.bands.size) <= (takings(other, none), other.size)
+        (takings(result.bands, free_from), result.bands.size)
+          <= (takings(other, free_from), other.size)
       }
     }
   }
@@ -82,13 +94,13 @@ pub fn Sheet.new(tour: Tour, smallest: Count, largest: Count, banding: Banding) 
   for first in smallest..=largest {
     invariant prices.size == first - smallest
     invariant every index, price in prices {
-      is_lowest(price, costs, smallest + index, supplement, none)
+      is_lowest(price, costs, smallest + index, supplement, free_from)
     }
 
-    prices.push(lowest_price(costs, first, supplement))
+    prices.push(lowest_price(costs, first, supplement, free_from))
   }
 
-  starting = StartingPrices { smallest, prices }
+  starting = StartingPrices { smallest, prices, free_from }
   bands = match banding {
     :at_most(limit) => starting.cheapest_bands(limit)
     :starting_at(breaks) => starting.bands_at(breaks)
@@ -100,11 +112,13 @@ pub fn Sheet.new(tour: Tour, smallest: Count, largest: Count, banding: Banding) 
     each_size_is_in_one_band(bands, smallest, largest, size)
   }
 
-  Sheet { bands, supplement, costs }
+  Sheet { bands, supplement, free_from, costs }
 }
 
 spec fn Sheet.would_cover(self, bands: [Band]) -> Bool {
-  every band in bands { is_enough(band.price, @costs, band.first, @supplement, none) }
+  every band in bands {
+    is_enough(band.price, @costs, band.first, @supplement, @free_from)
+  }
 }
 
 pub proof fn prices_never_rise(sheet: Sheet, band: Band, later: Band) {
@@ -112,11 +126,11 @@ pub proof fn prices_never_rise(sheet: Sheet, band: Band, later: Band) {
   claim later.price <= band.price
 
   // The earlier price covers the later band's parties too, and the later is the lowest that does.
-  prove is_enough(band.price, sheet.costs, later.first, sheet.supplement, none)
+  prove is_enough(band.price, sheet.costs, later.first, sheet.supplement, sheet.free_from)
 }
 
 spec fn Sheet.margin_cents(self, band: Band, cost: PartyCost) -> Int {
-  cents_paid(cost.party, band.price, @supplement, none) - cost.group_cost.units
+  cents_paid(cost.party, band.price, @supplement, @free_from) - cost.group_cost.units
 }
 
 // A tie goes to the smaller party, and then to fewer separate rooms.
@@ -148,7 +162,8 @@ pub fn Sheet.lowest_margin(self, band: Band) -> Margin {
 
     party = cost.party
     if band.first <= party.guests <= band.last {
-      paid = plus(times(band.price, party.guests), times(@supplement, party.separate))
+      places = paying_guests(party.guests, @free_from)
+      paid = plus(times(band.price, places), times(@supplement, party.separate))
       margins.push(Margin { party, amount: paid - cost.group_cost })
     }
   }

@@ -35,6 +35,19 @@ const day_trip = `
   }
   `
 
+const temple_stay = `
+  {
+    "name": "Temple stay",
+    "old_pricing": {"standard_size": 4, "standard_cost": 300, "markup_percent": 0},
+    "guides": {"guests_each": 10, "per_day": 45},
+    "nightly_fees": [{"name": "offering", "amount": 15.75, "per": "guest"}],
+    "lodgings": [
+      {"name": "guesthouse", "twin": 50, "single": 45, "staff_room": 10, "staff_beds": 2}
+    ],
+    "days": [{"title": "Walk up", "night": "guesthouse"}, {"title": "Walk down"}]
+  }
+  `
+
 fn expect_outcome(tour: [u8], options: Str, expected: CommandResult) {
   file = tour.utf8_lossy()
   scenarios.run(main.main, autostart: false, files: [("tour", file)], () => {
@@ -139,6 +152,95 @@ test "given bands are kept, even where neighbors have the same price" with scena
     Single supplement: 130.00
     """
   expect_sheet(druk_path_json, "--from 2 --to 12 --breaks 4,6,7,12", sheet)
+}
+
+test "a free place that the price already covers only adds a line" with scenarios {
+  sheet = """
+    Druk Path trek
+
+    Guests     Price  Lowest margin
+         1  2,546.00         189.00  1 guest, 0 separate
+       2-4  1,700.00         263.00  2 guests, 1 separate
+      5-16  1,274.00         502.00  5 guests, 0 separate
+
+    Single supplement: 130.00
+    The leader travels free in a party of 16 or more.
+    """
+  expect_sheet(druk_path_json, "--bands 3 --free-from 16", sheet)
+}
+
+test "a free place works with given breaks" with scenarios {
+  sheet = """
+    Druk Path trek
+
+    Guests     Price  Lowest margin
+       2-3  1,700.00         263.00  2 guests, 1 separate
+      4-16  1,348.00         412.00  4 guests, 1 separate
+
+    Single supplement: 130.00
+    The leader travels free in a party of 12 or more.
+    """
+  expect_sheet(druk_path_json, "--from 2 --breaks 4 --free-from 12", sheet)
+}
+
+test "a free place inside a band raises its price, and lowers the margin" with scenarios {
+  sheet = """
+    Temple stay
+
+    Guests  Price  Lowest margin
+       3-6  81.00           0.25  5 guests, 0 separate
+
+    Single supplement: 20.00
+    The leader travels free in a party of 5 or more.
+    """
+  expect_sheet(temple_stay, "--from 3 --to 6 --bands 1 --free-from 5", sheet)
+}
+
+test "a party with a free leader and a separate room may just break even" with scenarios {
+  tour = temple_stay
+    .replace(`"per_day": 45`, `"per_day": 35`)
+    .replace(`"amount": 15.75`, `"amount": 30`)
+    .replace(`"twin": 50, "single": 45`, `"twin": 60, "single": 35`)
+  sheet = """
+    Temple stay
+
+    Guests  Price  Lowest margin
+       3-7  89.00           0.00  6 guests, 1 separate
+
+    Single supplement: 5.00
+    The leader travels free in a party of 6 or more.
+    """
+  expect_sheet(tour, "--from 3 --to 7 --bands 1 --free-from 6", sheet)
+}
+
+test "a free place below --from goes to every party" with scenarios {
+  // Each party costs 100, and 2, 3 and 4 of its guests pay.
+  sheet = """
+    Punakha day trip
+
+    Guests  Price  Lowest margin
+         3  50.00           0.00  3 guests, 0 separate
+         4  34.00           2.00  4 guests, 0 separate
+         5  25.00           0.00  5 guests, 0 separate
+
+    Single supplement: 0.00
+    The leader travels free in a party of 2 or more.
+    """
+  expect_sheet(day_trip, "--from 3 --to 5 --free-from 2", sheet)
+}
+
+test "a free place needs someone else to pay" with scenarios {
+  expect_wrong_option("--free-from {each(1, 0, -2)}", "--free-from must be at least 2")
+}
+
+test "a free place has to start at a size that the sheet reaches" with scenarios {
+  expect_wrong_option(each("--to 12 --free-from 13", "--free-from 17"), "--free-from is above --to")
+  expect_wrong_option("--free-from 99999999999999999999", "--free-from is out of range")
+}
+
+test "a free place starts at a whole number" with scenarios {
+  size = each("", "ten", "4.5", "4,7")
+  expect_wrong_option("--free-from={size}", "--free-from has to be an integer")
 }
 
 test "there has to be a band" with scenarios {

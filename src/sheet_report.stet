@@ -17,5 +17,10 @@ pub fn write(tour_name: Str, sheet: Sheet) -> Text {
   }
 
   band_table = unicode.format_table(rows, [unicode.Align.right; 3])
-  "{tour_name}\n\n{band_table}\nSingle supplement: {shown(sheet.supplement)}\n"
+  var report = "{tour_name}\n\n{band_table}\nSingle supplement: {shown(sheet.supplement)}\n"
+  if sheet.free_from is some(size) {
+    report.add("The leader travels free in a party of {size} or more.\n")
+  }
+
+  report
 }
