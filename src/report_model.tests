@@ -248,6 +248,17 @@ test "compare prints the model's quotes, losses, jumps and changes" (
 // A party on a price sheet.
 data Booking { guests: Int, separate: Int, cost: Int }
 
+// Counts the guests who pay. The first is the leader.
+fn payers(guests: Int, free_from: Int?) -> Int {
+  var count = 0
+  for guest in 1..=guests {
+    travels_free = guest == 1 and free_from is some(size) and guests >= size
+    if not travels_free { count += 1 }
+  }
+
+  count
+}
+
 fn Sketch.marked_up(self, cents: Int, travelers: Int) -> Int {
   (cents * (100 + Int(@markup_percent))).ceil_div(travelers * 10_000) * 100
 }
@@ -258,11 +269,12 @@ fn Sketch.supplement(self) -> Int {
 }
 
 // Counts up a whole amount at a time, until every party from `first` up pays enough.
-fn Sketch.band_price(self, bookings: [Booking], first: Int) -> Int {
+fn Sketch.band_price(self, bookings: [Booking], first: Int, free_from: Int?) -> Int {
   var price = 0
   for booking in bookings.filter(listed => listed.guests >= first) {
     needed = @marked_up(booking.cost, 1) - booking.separate * @supplement()
-    while price * booking.guests < needed { price += 100 }
+    places = payers(booking.guests, free_from)
+    while price * places < needed { price += 100 }
   }
 
   price
@@ -275,24 +287,37 @@ fn every_split(smallest: Int, largest: Int) -> List<List<Int>> {
   splits
 }
 
-fn takings(firsts: [Int], largest: Int, prices: Map<Int, Int>) -> Int {
+fn takings(firsts: [Int], largest: Int, prices: Map<Int, Int>, free_from: Int?) -> Int {
   var cents = 0, price = 0
   for guests in firsts[0]..=largest {
     if firsts.has(guests) { price = prices[guests] }
-    cents += guests * price
+    cents += payers(guests, free_from) * price
   }
 
   cents
 }
 
 // The sorts are stable, so the last tie goes to the split whose bands start, and so end, soonest.
-fn cheapest_split(smallest: Int, largest: Int, limit: Int, prices: Map<Int, Int>) -> List<Int> {
+fn cheapest_split(
+  smallest: Int,
+  largest: Int,
+  limit: Int,
+  prices: Map<Int, Int>,
+  free_from: Int?,
+) -> List<Int> {
   allowed = every_split(smallest, largest).filter(firsts => firsts.size <= limit)
-  allowed.sorted().sorted_by(firsts => (takings(firsts, largest, prices), firsts.size))[0]
+  allowed.sorted()
+    .sorted_by(firsts => (takings(firsts, largest, prices, free_from), firsts.size))[0]
 }
 
 // With no limit, the bands start at `given`.
-fn Sketch.sheet(self, given: [Int], largest: Int, limit: Int?) -> List<Text> {
+fn Sketch.sheet(
+  self,
+  given: [Int],
+  largest: Int,
+  limit: Int?,
+  free_from: Int? = none,
+) -> List<Text> {
   smallest = given[0]
   var bookings = List<Booking>(), prices = Map<Int, Int>()
   for guests in smallest..=largest {
@@ -301,10 +326,10 @@ fn Sketch.sheet(self, given: [Int], largest: Int, limit: Int?) -> List<Text> {
     }
   }
 
-  for first in smallest..=largest { prices[first] = @band_price(bookings, first) }
+  for first in smallest..=largest { prices[first] = @band_price(bookings, first, free_from) }
 
   firsts: List<Int> = if limit is some(most) {
-    cheapest_split(smallest, largest, most, prices)
+    cheapest_split(smallest, largest, most, prices, free_from)
   } else {
     given
   }
@@ -313,7 +338,7 @@ fn Sketch.sheet(self, given: [Int], largest: Int, limit: Int?) -> List<Text> {
   for index, first in firsts {
     last = (firsts.get(index + 1) else (largest + 1)) - 1
     margins = bookings.filter(booking => first <= booking.guests <= last).map(booking => {
-      paid = booking.guests * prices[first] + booking.separate * @supplement()
+      paid = payers(booking.guests, free_from) * prices[first] + booking.separate * @supplement()
       (paid - booking.cost, booking.guests, booking.separate)
     })
 
@@ -323,7 +348,12 @@ fn Sketch.sheet(self, given: [Int], largest: Int, limit: Int?) -> List<Text> {
     report.push("{sizes} {money(prices[first])} {money(margin)} {party}")
   }
 
-  report + ["Single supplement: {money(@supplement())}"]
+  report.push("Single supplement: {money(@supplement())}")
+  if free_from is some(size) {
+    report.push("The leader travels free in a party of {size} or more.")
+  }
+
+  report
 }
 
 test "sheet prints the bands that the model finds by trying every split" (
@@ -350,12 +380,38 @@ test "sheet prints the model's prices and margins for given breaks" (
   expect_report(sketch, command, sketch.sheet(firsts, largest, none))
 }
 
+test "sheet prints the model's bands, prices and margins with a free leader" (
+  sketch: Sketch,
+  smallest: Few,
+  sizes: Few,
+  limit: Few,
+  offered: Few,
+) with scenarios {
+  // The free place may start before the sheet does, or at any size on it but 1.
+  largest = max(smallest + sizes - 1, 2)
+  free_from = max(largest + 1 - offered, 2)
+  command = "sheet tour --from {smallest} --to {largest} --free-from {free_from}"
+  if smallest < largest and each(false, true) {
+    given = sketch.sheet([smallest, largest], largest, none, free_from)
+    expect_report(sketch, "{command} --breaks {largest}", given)
+  } else {
+    chosen = sketch.sheet([smallest], largest, limit, free_from)
+    expect_report(sketch, "{command} --bands {limit}", chosen)
+  }
+}
+
 // Real prices seldom tie, so these are a few cents each.
-test "ties between bands are settled as in the model" (drawn: [Few; 7], smallest: Few, limit: Few) {
+test "ties between bands are settled as in the model" (
+  drawn: [Few; 7],
+  smallest: Few,
+  limit: Few,
+  offered: Few,
+) {
+  free_from: Int? = each(none, smallest + offered)
   cents = drawn.sorted().reversed()
   largest = smallest + cents.size - 1
   prices = Map.of_pairs(List.filled_by(cents.size, index => (smallest + index, Int(cents[index]))))
-  starting = StartingPrices { smallest, prices: cents.map(price => Money.units(price)) }
+  starting = StartingPrices { smallest, prices: cents.map(price => Money.units(price)), free_from }
   expect starting.cheapest_bands(limit).map(band => band.first)
-    == cheapest_split(smallest, largest, limit, prices)
+    == cheapest_split(smallest, largest, limit, prices, free_from)
 }

@@ -53,6 +53,11 @@ expect_exit 0 "$PROGRAM" itemize tour.json --guests 91
 itemized=$(tr -d ,. < out | awk '/^Group cost/ { print $NF }')
 test $((91 * 111900 - itemized)) -eq 768000
 
+# With a free leader, 90 of those 91 guests pay, and the cost is still that of 91.
+expect_exit 0 "$PROGRAM" sheet tour.json --to 100 --bands 1000000000 --free-from 10
+expect_text out '91-97  1,131.00       7,641.00  91 guests, 0 separate'
+test $((90 * 113100 - itemized)) -eq 764100
+
 expect_exit 2 "$PROGRAM" itemize missing --guests 6
 expect_text err 'no such file or folder'
 
