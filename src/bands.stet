@@ -160,6 +160,7 @@ fn Band.cents_taken(self, free_from: FreeFrom?) -> i128 {
   claim result == @price.units * places_sold(@first, @last, free_from)
 
   proof sum_of_sizes(@first, @last + 1)
+  proof one_leader_for_each_size(@first, @last, free_from)
   guests = (i128(@first) + @last) * (@last - @first + 1) / 2
   leaders = if free_from is some(size) and size <= @last {
     @last - max(size, @first) + 1

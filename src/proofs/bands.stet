@@ -55,6 +55,15 @@ proof fn sum_of_sizes(first: Int, end: Int) {
   claim range_list(first, end).sum() >= 0
 }
 
+proof fn one_leader_for_each_size(first: Int, last: Int, free_from: FreeFrom?) {
+  require 1 <= first <= last + 1
+  claim places_sold(first, last, free_from) >= 0
+  claim range_list(first, last + 1).sum() - places_sold(first, last, free_from)
+    == if free_from is some(size) { max(last + 1 - max(size, first), 0) } else { 0 }
+
+  if first <= last { one_leader_for_each_size(first, last - 1, free_from) }
+}
+
 proof fn rest_is_split(bands: [Band], first: Int, last: Int) {
   require is_split(bands, first, last) and bands.size > 1
   claim is_split(bands[1..], bands[0].last + 1, last)
