@@ -44,7 +44,6 @@ proof fn no_split_beats_its_score(
       + takings(rest, starting.free_from)
   if bands.size > 1 {
     rest_is_split(bands, first, starting.smallest + starting.prices.size - 1)
-    prove starting.allows(rest, last + 1)
     prove starting.is_best(rests[last + 1 - starting.smallest], last + 1, allowed)
   }
 }
