@@ -56,7 +56,7 @@ That prints:
 
     Single supplement: 130.00
 
-Every guest pays the price of the band that holds the party's size, and each who asked for a separate room also pays the supplement. A margin is what a party pays, less its group cost. Each row names the party with the band's lowest.
+Every guest but a free leader pays the price of the band that holds the party's size, and each who asked for a separate room also pays the supplement. A margin is what a party pays, less its group cost. Each row names the party with the band's lowest.
 
 A band's price is the lowest whole amount at which every party from its first size up to `--to` pays its marked-up cost, with any number of separate rooms. So prices never rise down the sheet, and a higher `--to` can raise them. The supplement is the old markup's price for two travelers, on two singles less one twin over all the nights, or on 0 if that's negative.
 
@@ -65,8 +65,30 @@ A band's price is the lowest whole amount at which every party from its first si
 | `--from N`, `--to N` | The sizes, which are 1 to 16 by default. |
 | `--bands N` | Allows at most N bands, or 4 by default, and chooses those that take the least money from one party of each size with no separate rooms. A tie goes to fewer bands, and then to those that end soonest. |
 | `--breaks 4,7,10` | Instead of that, starts one band at `--from` and one at each listed size. Each has to be above the one before, above `--from` and at most `--to`. |
+| `--free-from N` | In a party of N guests or more, one guest, the leader, doesn't pay the band's price. N is at least 2 and at most `--to`, and needn't be a band's first size. |
 
 Every party is costed in full, so the time grows with the cube of `--to`. The example takes about 0.6 seconds up to 100 guests, and 30 seconds up to 500.
+
+### A free place for the leader
+
+    tmp/tour-prices sheet examples/druk-path.json --free-from 10
+
+That prints:
+
+    Druk Path trek
+
+    Guests     Price  Lowest margin
+         1  2,546.00         189.00  1 guest, 0 separate
+       2-3  1,700.00         263.00  2 guests, 1 separate
+      4-10  1,358.00         452.00  4 guests, 1 separate
+     11-16  1,308.00         974.00  11 guests, 0 separate
+
+    Single supplement: 130.00
+    The leader travels free in a party of 10 or more.
+
+A party of ten is then nine paying guests and their leader. It's still in the band that holds 10, and costs what ten do. There's only one free place, however large the party, and a leader who asks for a separate room pays the supplement.
+
+Those who pay have to cover the whole party's marked-up cost, so the offer can raise prices. Since prices never rise down the sheet, that includes those of parties too small for a free place. Bands are chosen by the money that's really paid, so they can move too.
 
 ## The tour file
 
@@ -111,8 +133,9 @@ The proofs start from a tour that has been read and a party, and stop at the num
 
 **The price sheet**
 
-These hold whenever a sheet is made.
+These hold whenever a sheet is made, with or without `--free-from`.
 
+- In its prices, margins and choice of bands, a party of `--free-from` guests or more pays for exactly one place fewer than it has guests. Every other party pays for every place.
 - No party on the sheet pays less than its marked-up cost, or than the group cost that `itemize` works out, however many of its guests ask for separate rooms. The marked-up cost is Python's answer for that group cost and one traveler. That it's no lower than the group cost is checked on every call.
 - Each band's price is the lowest whole amount that covers every party from its first size up to the sheet's largest.
 - Every size is in exactly one band, and a larger party never has a higher price.
@@ -124,4 +147,4 @@ These hold whenever a sheet is made.
 
 **Only tested:** the Python module and src/old_pricing.py, reading the tour file and the options, that each size asked for is costed and compared with the next, that a valid tour isn't refused, the order of equal rises, which mix is hired when both cost and number of vehicles tie, which bands are chosen when both money and number of bands tie, and printing.
 
-src/model.tests compares the costing with a plain model, on generated tours of 1 to 9 days and up to 4 kinds of vehicle, with or without a last night. The model costs the whole tour with every mix, and one test draws prices that make many of them tie. src/report_model.tests runs all three commands on such tours, and compares every word that they print with the model's. For a sheet, the model tries every way to split up to 9 sizes into bands.
+src/model.tests compares the costing with a plain model, on generated tours of 1 to 9 days and up to 4 kinds of vehicle, with or without a last night. The model costs the whole tour with every mix, and one test draws prices that make many of them tie. src/report_model.tests runs all three commands on such tours, and compares every word that they print with the model's. For a sheet, the model tries every way to split up to 9 sizes into bands, with and without a free leader.
