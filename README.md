@@ -109,6 +109,8 @@ Start from examples/druk-path.json, whose rates are made up. Amounts are in one 
 
 The proofs start from a tour that has been read and a party, and stop at the numbers that are handed to the reports. They hold whenever a party is costed, and don't show that it always can be.
 
+Quotes, marked-up costs and the supplement come from the older Python module. It's proved that the right numbers are sent to Python and that its answers are used. All that happens in Python, including the markup, is only tested.
+
 **The plan**
 
 - Every traveler, guide and driver has exactly one bed each night, and one seat on each drive. No room or vehicle is overfull, and each vehicle has a driver.
@@ -126,24 +128,25 @@ The proofs start from a tour that has been read and a party, and stop at the num
 
 **Quotes and jumps**
 
-- The old quote is Python's answer for this tour's `old_pricing` and this size. The new quote is its answer for this party's cost and size, and this tour's markup. What Python does with them is only tested.
+- The old quote is the module's price for the tour's `old_pricing` and the party's size. The new quote is its price for the party's real cost and size, at the tour's markup.
 - A size counts as a loss exactly when its old quotes bring in less than it costs.
 - Every rise in the cost per traveler has at least one resource behind it. Those found are exactly the ones whose own cost per traveler rose, each once, from the largest rise to the smallest.
-- The changes found for a resource, such as `driver 1 -> 2`, are exactly the names whose number differs between the two bills on some day, with both numbers. That two things under one resource never share a name is only tested.
+- The changes listed beside a resource, such as `driver 1 -> 2`, are exactly the things whose number differs between the two parties on some day. Things are told apart by name, and refusing a tour file that repeats a name is only tested.
 
 **The price sheet**
 
 These hold whenever a sheet is made, with or without `--free-from`.
 
-- In its prices, margins and choice of bands, a party of `--free-from` guests or more pays for exactly one place fewer than it has guests. Every other party pays for every place.
-- No party on the sheet pays less than its marked-up cost, or than the group cost that `itemize` works out, however many of its guests ask for separate rooms. The marked-up cost is Python's answer for that group cost and one traveler. That it's no lower than the group cost is checked on every call.
-- Each band's price is the lowest whole amount that covers every party from its first size up to the sheet's largest.
-- Every size is in exactly one band, and a larger party never has a higher price.
-- Chosen bands keep to the limit. No other choice within it takes less money, or the same with fewer bands. Given bands start at exactly the smallest size and the breaks.
-- The supplement is Python's answer for two travelers and two singles less one twin over all the nights, or 0 if that total is negative.
+- With `--free-from N`, a party of N or more pays for exactly one place fewer than it has guests. Every other party pays for every place. Prices, margins and the choice of bands all count places that way.
+- No party on the sheet pays less than its marked-up cost, however many of its guests ask for separate rooms. That's the group cost that `itemize` works out, with the module's markup on it.
+- Each band's price is the lowest whole amount that covers the marked-up cost of every party from its first size up to the sheet's largest.
+- Every size is in exactly one band, and a larger party never has a higher price per guest.
+- The program chooses no more bands than `--bands` allows. No other choice within that limit takes less money from one party of each size with no separate rooms, or the same money with fewer bands.
+- With `--breaks`, one band starts at the smallest size and one at each break, and there are no others.
+- The supplement is the module's price for two travelers who share the extra cost of two singles over one twin, for all the nights. A negative total is given to the module as 0.
 - A band's lowest margin is the lowest among its own parties, with ties to the smaller party and then to fewer separate rooms.
 
-**Checked on every call:** a new quote, and each marked-up cost behind a sheet, covers the group's cost. If Python's markup doesn't, the command stops with an error.
+**Checked on every call:** no new quote, and no party on a sheet, brings in less than the group's cost. If the module's markup ever comes out below that cost, the command stops with an error.
 
 **Only tested:** the Python module and src/old_pricing.py, reading the tour file and the options, that each size asked for is costed and compared with the next, that a valid tour isn't refused, the order of equal rises, which mix is hired when both cost and number of vehicles tie, which bands are chosen when both money and number of bands tie, and printing.
 
