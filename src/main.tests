@@ -2,6 +2,7 @@
 import glue
 import server/scenarios { CommandResult, run_command, start_command, write_file }
 import ./old_pricing { OldPricing }
+import ./samples { druk_path_json }
 
 // A tour that's small enough to cost by hand. The van takes a driver, a guide and six guests.
 const weekend = `
@@ -117,6 +118,24 @@ test "a tour that can't be costed gets a message and no report" with scenarios {
     expect run_command("itemize x --guests 2")
       == refused(1, "the numbers are too large to add up exactly")
   })
+}
+
+fn expect_every_command_refuses(tour: [u8], reason: Str) {
+  with_tool(() => {
+    write_file("x", tour)
+    command = each("compare x --from 7 --to 7", "itemize x --guests 7", "sheet x")
+    expect run_command(command) == refused(1, "in the tour file, {reason}")
+  })
+}
+
+test "a tour that lists vehicles has to have a drive" with scenarios {
+  tour = druk_path_json.replace(`, "drive": true`, "")
+  expect_every_command_refuses(tour, "the tour has vehicles, but no day has a drive")
+}
+
+test "a tour that lists pack animals has to have a trek" with scenarios {
+  tour = druk_path_json.replace(`, "trek": true`, "")
+  expect_every_command_refuses(tour, "the tour has pack_animals, but no day has a trek")
 }
 
 test "a vehicle can't be billed as a driver" with scenarios {
