@@ -22,30 +22,37 @@ pub data InvalidTour { reason: Text }
 
 pub fn parse(source: [u8]) -> Tour {
   file = json.decode_strict<TourFile>(source) catch e { fail InvalidTour { reason: "{e}" } }
-  if file.days.is_empty() { fail InvalidTour { reason: "the tour has no days" } }
-  if file.vehicles.any(vehicle => unicode.name_key(vehicle.name) == "driver") {
+  file.tour()
+}
+
+fn TourFile.tour(self) -> Tour {
+  // The vehicles and animals that are listed are never dropped altogether.
+  claim if succeeds {
+    result.vehicles == @vehicles and (@vehicles.is_empty() or result.days.any(day => day.has_drive))
+  }
+
+  claim if succeeds {
+    @pack_animals is none or result.days.any(day => day.pack_animals == @pack_animals)
+  }
+
+  if @days.is_empty() { fail InvalidTour { reason: "the tour has no days" } }
+  if @vehicles.any(vehicle => unicode.name_key(vehicle.name) == "driver") {
     fail InvalidTour { reason: `a vehicle can't be named "driver", as the drivers' wages are` }
   }
 
-  check_names("vehicles", file.vehicles.map(vehicle => vehicle.name))
-  check_names("lodgings", file.lodgings.map(lodging => lodging.name))
-  for lodging in file.lodgings {
-    check_names("fees at {lodging.name}", file.fees_at(lodging).map(fee => fee.name))
+  check_names("vehicles", @vehicles.map(vehicle => vehicle.name))
+  check_names("lodgings", @lodgings.map(lodging => lodging.name))
+  for lodging in @lodgings {
+    check_names("fees at {lodging.name}", @fees_at(lodging).map(fee => fee.name))
   }
 
   var days = List<Day>()
-  for index, entry in file.days { days.push(file.day(index + 1, entry)) }
-  if not has_transport(days, file.vehicles) {
+  for index, entry in @days { days.push(@day(index + 1, entry)) }
+  if not has_transport(days, @vehicles) {
     fail InvalidTour { reason: "the tour has a drive, but no vehicles" }
   }
 
-  Tour {
-    name: file.name,
-    old_pricing: file.old_pricing,
-    guides: file.guides,
-    vehicles: file.vehicles,
-    days,
-  }
+  Tour { name: @name, old_pricing: @old_pricing, guides: @guides, vehicles: @vehicles, days }
 }
 
 fn check_names(what: Str, names: [Name]) {
