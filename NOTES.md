@@ -18,6 +18,7 @@ None.
 12. Every size on a price sheet is in exactly one band, and a larger party never has a higher price.
 13. Where the program chooses the bands, no other choice within the limit takes less money.
 14. With `--free-from N`, a party of N or more pays for exactly one place fewer than it has guests, and a smaller party pays for every place. Without it, every party pays for every place.
+15. Listed vehicles and listed animals are never dropped altogether without a word.
 
 ## Other rules
 - legacy/tour_pricing.py, as it stands, is the company's real pricing module.

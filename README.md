@@ -99,17 +99,23 @@ Start from examples/druk-path.json, whose rates are made up. Amounts are in one 
 | `name` | The tour's name. |
 | `old_pricing` | What the older module was given: `standard_size`, that whole group's `standard_cost`, and `markup_percent`. |
 | `guides` | One guide is hired for every `guests_each` guests or fewer, at `per_day`. |
-| `vehicles` | The kinds for hire, each with a `name` other than "driver", its `seats` including the driver's, `per_drive` for each day with a drive, and `driver_per_day` for every day. Only needed with a drive. |
-| `pack_animals` | An animal costs `per_day`, including its handler, and `carries_kg`. The load is `camp_kg` plus `kg_per_person`. Only needed with a trek. |
+| `vehicles` | The kinds for hire, each with a `name` other than "driver", its `seats` including the driver's, `per_drive` for each day with a drive, and `driver_per_day` for every day. Give them only if there's a drive. |
+| `pack_animals` | An animal costs `per_day`, including its handler, and `carries_kg`. The load is `camp_kg` plus `kg_per_person`. Give it only if there's a trek. |
 | `nightly_fees` | Fees for every night, or `[]`. Each has a `name`, an `amount`, and is `per` `"guest"`, `"person"` (staff too) or `"group"`. |
 | `lodgings` | Hotels and camps, each with a `name`, the prices of a `twin`, a `single` and a `staff_room`, the `staff_beds` in that room, and any `fees` of its own. Where there are no singles, give the twin's price for both. |
 | `days` | Each has a `title`, may set `drive` or `trek` to true, and names a lodging as its `night`. Only the last may have no night. |
 
+A tour is refused if it lists a vehicle but has no drive, or has `pack_animals` but no trek. An empty list of vehicles is fine, and so is a lodging or a kind of vehicle that goes unused. **One forgotten `drive` or `trek` among several can't be noticed,** and that day is costed without it, so check the days in `itemize`.
+
 ## What's proved
 
-The proofs start from a tour that has been read and a party, and stop at the numbers that are handed to the reports. They hold whenever a party is costed, and don't show that it always can be.
+Apart from the first rule below, the proofs start from a tour that has been read and a party, and stop at the numbers that are handed to the reports. They hold whenever a party is costed, and don't show that it always can be.
 
 Quotes, marked-up costs and the supplement come from the older Python module. It's proved that the right numbers are sent to Python and that its answers are used. All that happens in Python, including the markup, is only tested.
+
+**The tour file**
+
+- A file that lists vehicles is only accepted as a tour with those vehicles and a drive. One that has `pack_animals` is only accepted as a tour that has them on some day.
 
 **The plan**
 
@@ -148,6 +154,6 @@ These hold whenever a sheet is made, with or without `--free-from`.
 
 **Checked on every call:** no new quote, and no party on a sheet, brings in less than the group's cost. If the module's markup ever comes out below that cost, the command stops with an error.
 
-**Only tested:** the Python module and src/old_pricing.py, reading the tour file and the options, that each size asked for is costed and compared with the next, that a valid tour isn't refused, the order of equal rises, which mix is hired when both cost and number of vehicles tie, which bands are chosen when both money and number of bands tie, and printing.
+**Only tested:** the Python module and src/old_pricing.py, the rest of reading the tour file, reading the options, that each size asked for is costed and compared with the next, that a valid tour isn't refused, the order of equal rises, which mix is hired when both cost and number of vehicles tie, which bands are chosen when both money and number of bands tie, and printing.
 
 src/model.tests compares the costing with a plain model, on generated tours of 1 to 9 days and up to 4 kinds of vehicle, with or without a last night. The model costs the whole tour with every mix, and one test draws prices that make many of them tie. src/report_model.tests runs all three commands on such tours, and compares every word that they print with the model's. For a sheet, the model tries every way to split up to 9 sizes into bands, with and without a free leader.

@@ -5,7 +5,7 @@ import ./jumps
 import ./people { Party }
 import ./plan { Plan }
 import ./quotes { Quote }
-import ./tour_file
+import ./tour_file { InvalidTour }
 
 pub type Cents = Int where 0 <= it <= 30_000
 pub type Few = Int where 1 <= it <= 9
@@ -31,8 +31,6 @@ pub data Sketch {
   stages: Stages,
   has_last_night: Bool,
   rides: Rides,
-  // Whether the file lists vehicles with no drive, and pack animals with no trek.
-  lists_unused: Bool,
   guests_per_guide: Few,
   guide_wage: Cents,
   animal_hire: Cents,
@@ -46,6 +44,8 @@ pub data Sketch {
 }
 
 fn Sketch.has_drive(self) -> Bool { @stages.any(stage => stage.drive) }
+
+fn Sketch.has_trek(self) -> Bool { @stages.any(stage => stage.trek) }
 
 pub fn Sketch.nights(self) -> Int {
   if @has_last_night { @stages.size } else { @stages.size - 1 }
@@ -64,7 +64,9 @@ fn fee(name: Str, cents: Int, per: Str) -> Text {
   object([("name", "\"{name}\""), ("amount", decimal(cents)), ("per", "\"{per}\"")])
 }
 
-pub fn Sketch.file(self) -> Text {
+pub fn Sketch.file(self) -> Text { @file_listing(@has_drive(), @has_trek()) }
+
+fn Sketch.file_listing(self, lists_vehicles: Bool, lists_animals: Bool) -> Text {
   var vehicles = List<Text>(), lodgings = List<Text>(), days = List<Text>()
   for index, ride in @rides {
     vehicles.push(object([
@@ -110,13 +112,12 @@ pub fn Sketch.file(self) -> Text {
     ("kg_per_person", "{@person_kg}"),
     ("camp_kg", "{@camp_kg}"),
   ])
-  has_trek = @stages.any(stage => stage.trek)
   object([
     ("name", "\"sketch\""),
     ("old_pricing", old_pricing),
     ("guides", object([("guests_each", "{@guests_per_guide}"), ("per_day", decimal(@guide_wage))])),
-    ("vehicles", if @has_drive() or @lists_unused { array(vehicles) } else { "[]" }),
-    ("pack_animals", if has_trek or @lists_unused { pack_animals } else { "null" }),
+    ("vehicles", if lists_vehicles { array(vehicles) } else { "[]" }),
+    ("pack_animals", if lists_animals { pack_animals } else { "null" }),
     (
       "nightly_fees",
       array([fee("guest fee", @guest_fee, "guest"), fee("person fee", @person_fee, "person")]),
@@ -187,6 +188,19 @@ fn Sketch.costs_with(self, mix: Mix, guests: Int, separate: Int) -> List<Int> {
 pub fn Sketch.price(self, guests: Int, separate: Int) -> Int {
   marked_up = @costs(guests, separate).sum() * (100 + Int(@markup_percent))
   marked_up.ceil_div(guests * 10_000) * 100
+}
+
+test "a file lists vehicles just if it has a drive, and animals just if it has a trek" (
+  sketch: Sketch,
+  lists_vehicles: Bool,
+  lists_animals: Bool,
+) {
+  file = sketch.file_listing(lists_vehicles, lists_animals)
+  if lists_vehicles == sketch.has_drive() and lists_animals == sketch.has_trek() {
+    expect tour_file.parse(file).days.size == sketch.stages.size
+  } else {
+    expect tour_file.parse(file) fails InvalidTour { .. }
+  }
 }
 
 test "costs, quotes, losses and jumps match the model" (sketch: Sketch, asked: Few?) {

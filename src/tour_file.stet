@@ -52,6 +52,14 @@ fn TourFile.tour(self) -> Tour {
     fail InvalidTour { reason: "the tour has a drive, but no vehicles" }
   }
 
+  if not @vehicles.is_empty() and not days.any(day => day.has_drive) {
+    fail InvalidTour { reason: "the tour has vehicles, but no day has a drive" }
+  }
+
+  if @pack_animals is not none and not @days.any(entry => entry.trek) {
+    fail InvalidTour { reason: "the tour has pack_animals, but no day has a trek" }
+  }
+
   Tour { name: @name, old_pricing: @old_pricing, guides: @guides, vehicles: @vehicles, days }
 }
 
