@@ -106,6 +106,33 @@ test "itemize refuses an impossible party" with scenarios {
   })
 }
 
+fn wrong_option(message: Str) -> CommandResult { refused(2, "{message} (see --help)") }
+
+test "a second --breaks doesn't replace the first" with scenarios {
+  with_tool(() => {
+    expect run_command("sheet tour --breaks 4 --breaks 7")
+      == wrong_option("--breaks was given twice")
+  })
+}
+
+// The options come from the help, so a new one is tried too.
+test "no option can be given twice, even with the same value" with scenarios {
+  with_tool(() => {
+    command = each("compare", "itemize", "sheet")
+    help = run_command("{command} --help").stdout
+    options = help.lines().filter(line => line.starts_with("  --"))
+    expect options.size >= 3
+
+    for line in options {
+      words = line.words().list()
+      name = words[0]
+      takes_value = words[1] == words[1].upper_ascii()
+      uses = if takes_value { "{name} 2 tour {name}=2" } else { "{name} tour {name}" }
+      expect run_command("{command} {uses}") == wrong_option("{name} was given twice")
+    }
+  })
+}
+
 test "a tour that can't be costed gets a message and no report" with scenarios {
   with_tool(() => {
     expect run_command("itemize x --guests 1") == refused(2, `"x": no such file or folder`)
