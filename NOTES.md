@@ -18,7 +18,7 @@ None.
 12. Every size on a price sheet is in exactly one band, and a larger party never has a higher price.
 13. Where the program chooses the bands, no other choice within the limit takes less money.
 14. With `--free-from N`, a party of N or more pays for exactly one place fewer than it has guests, and a smaller party pays for every place. Without it, every party pays for every place.
-15. Listed vehicles and listed animals are never dropped altogether without a word.
+15. Listed vehicles, listed animals and options are never dropped altogether without a word.
 
 ## Other rules
 - legacy/tour_pricing.py, as it stands, is the company's real pricing module.
@@ -42,4 +42,5 @@ None.
 - A party's marked-up cost is the old markup's price for its group cost and one traveler. A band's price is the lowest whole amount that covers that for every party from the band's first size up to `--to`, with any number of separate rooms. The guests who pay have to cover a free leader's place, so `--free-from` can raise prices, even in bands below it.
 - Chosen bands take the least money from one party of each size with no separate rooms, counting only the places that are paid for. A tie goes to fewer bands, then to the sheet whose first band ends soonest, then its second, and so on. Bands given by `--breaks` are kept even where neighbors have the same price.
 - A band's lowest margin is among its own parties. A tie goes to the smaller party, then to fewer separate rooms.
+- A repeated `--help` or `-h` just prints the help.
 - `--breaks` takes only digits and commas, so a sign, a space or an empty entry is a wrong option.

@@ -38,7 +38,7 @@ One mix of vehicles serves the whole tour. It's the one that makes the whole bil
 
 Drivers stay for the whole tour, including a trek. They're paid, lodged and charged fees per person throughout, and the animals carry nothing for them. A company that sends its drivers home will pay less than is shown.
 
-The exit code is 0 even if losses are found, 1 if the tour can't be costed, 2 for a wrong option, an unreadable file or a missing tour-prices.foreign, and 3 if output was lost. A closed pipe, as after `| head`, gives 141.
+The exit code is 0 even if losses are found, 1 if the tour can't be costed, 2 for a wrong option, an unreadable file or a missing tour-prices.foreign, and 3 if output was lost. An option that's given twice is a wrong option, even with the same value. A closed pipe, as after `| head`, gives 141.
 
 ## The price sheet
 

@@ -76,6 +76,21 @@ SheetOptions is cli.Cli {
   smallest as "--from", largest as "--to", breaks as "--breaks LIST"
 }
 
+fn read_command() -> Command {
+  command = cli.read<Command>("tour-prices", reject_repeats: true)
+
+  // `reject_repeats` only covers options that take a value, so this covers flags.
+  var seen = Set<Text>()
+  for word in Env.args() {
+    if word == "--" { break }
+    if word.starts_with("--") and not seen.add(word) {
+      fail cli.invalid("tour-prices", "{system.unquoted_line(word)} was given twice")
+    }
+  }
+
+  command
+}
+
 fn read_tour(file: cli.File) -> Tour { tour_file.parse(io.read(file.path())) }
 
 fn compare(tour: Tour, options: Compare) -> Text {
@@ -115,7 +130,7 @@ fn report_error(exit_code: u8, message: Str) -> u8 {
 }
 
 fn main() -> u8 {
-  command = cli.read<Command>("tour-prices") catch e { return cli.report(e) }
+  command = read_command() catch e { return cli.report(e) }
   report = run(command) catch failure {
     return match failure {
       io.Error(e) => report_error(2, "{e}")

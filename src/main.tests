@@ -128,8 +128,16 @@ test "no option can be given twice, even with the same value" with scenarios {
       name = words[0]
       takes_value = words[1] == words[1].upper_ascii()
       uses = if takes_value { "{name} 2 tour {name}=2" } else { "{name} tour {name}" }
-      expect run_command("{command} {uses}") == wrong_option("{name} was given twice")
+      needed = if command == "itemize" and name != "--guests" { "--guests 2" } else { "" }
+      expect run_command("{command} {uses} {needed}") == wrong_option("{name} was given twice")
     }
+  })
+}
+
+test "a file that's named like an option doesn't repeat it" with scenarios {
+  with_tool(() => {
+    write_file("--places", weekend)
+    expect run_command("itemize --guests 2 --separate 2 --places -- --places").exit_code == 0
   })
 }
 
