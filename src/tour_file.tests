@@ -50,6 +50,18 @@ test "a name is the same in another case, or with a space at either end" {
   expect refusal_after("campsite fee", "development fee 2") == "accepted"
 }
 
+test "a name is the same with other spacing inside it" {
+  fee = each("development  fee", "development\u{a0}fee", "develop\u{200b}ment fee")
+  expect refusal_after("campsite fee", fee) == "two fees at camp are named \"{fee}\""
+
+  bus = "Mini\u{a0}bus\u{200b}"
+  expect refusal_after("SUV", bus) == "two vehicles are named \"{bus}\""
+
+  lodgings = druk_path_json.replace("Paro hotel", "Campsite").replace("Thimphu hotel", "camp site")
+  expect refusal(lodgings) == `two lodgings are named "camp site"`
+  expect refusal_after("SUV", "dri ver").starts_with(`a vehicle can't be named "driver"`)
+}
+
 test "a bad value is refused with its place" {
   expect refusal_after(`"seats": 4`, `"seats": 1`)
     == `"vehicles[1].seats": must be at least 2, since the driver takes one`
