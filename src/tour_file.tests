@@ -62,6 +62,60 @@ test "a name is the same with other spacing inside it" {
   expect refusal_after("SUV", "dri ver").starts_with(`a vehicle can't be named "driver"`)
 }
 
+// All of Unicode's white space that a name may hold, and then the five invisible characters.
+const gaps = " \u{a0}\u{1680}\u{2000}\u{2001}\u{2002}\u{2003}\u{2004}\u{2005}\u{2006}\u{2007}"
+  + "\u{2008}\u{2009}\u{200a}\u{202f}\u{205f}\u{3000}\u{200b}\u{200c}\u{200d}\u{2060}\u{feff}"
+
+type Slip = gap(at: u8, kind: u8) | capital(at: u8)
+type Slips = List<Slip> where it.size <= 8
+
+fn typed_with(slips: Slips, name: Str) -> Text {
+  var parts = name.char_list().map(char => "{char}")
+  kinds = gaps.char_list()
+  for slip in slips {
+    match slip {
+      :gap(at, kind) => parts.insert(Int(at) % (parts.size + 1), "{kinds[Int(kind) % kinds.size]}")
+      :capital(at) => parts[Int(at) % parts.size] = unicode.upper(parts[Int(at) % parts.size])
+    }
+  }
+
+  parts.join("")
+}
+
+// Each of these pairs is two vehicles, two lodgings or two fees of one night.
+fn with_pair_named(first: Str, second: Str) -> List<u8> {
+  (one, other) =
+    each(("minibus", "SUV"), ("Paro hotel", "camp"), ("development fee", "campsite fee"))
+  druk_path_json.replace("\"{one}\"", "\"{first}\"").replace("\"{other}\"", "\"{second}\"")
+}
+
+test "no capitals or spacing make two things of one name" (first: Slips, second: Slips) {
+  // An accent may be typed as a character of its own, and a gap may then come before it.
+  (name, again) = each(("yak", "yak"), ("café", "cafe\u{301}"), ("སྤ་རོ", "སྤ་རོ"))
+  repeat = typed_with(second, again)
+  expect refusal(with_pair_named(typed_with(first, name), repeat))
+    .ends_with(" are named \"{repeat}\"")
+}
+
+test "no capitals or spacing let a vehicle be named driver" (slips: Slips) {
+  expect refusal_after("SUV", typed_with(slips, "driver"))
+    .starts_with(`a vehicle can't be named "driver"`)
+}
+
+test "names that differ in any other way are two things, and are kept as typed" (slips: Slips) {
+  // The last three have a soft hyphen, a Cyrillic letter and a wide letter.
+  name = typed_with(slips, each("yaks", "ya-k", "yák", "ya\u{ad}k", "y\u{430}k", "\u{ff59}ak"))
+  tour = parse(with_pair_named("yak", name))
+  camp = tour.days[1].lodging else panic("day 2 ends at camp")
+  expect tour.vehicles[1].name == name or camp.name == name or camp.fees[1].name == name
+}
+
+test "a night has to match its lodging exactly" {
+  night = each("Camp", "ca mp", "camp\u{200b}")
+  expect refusal_after(`"night": "camp"`, "\"night\": \"{night}\"")
+    == "day 2: no lodging is named \"{night}\""
+}
+
 test "a bad value is refused with its place" {
   expect refusal_after(`"seats": 4`, `"seats": 1`)
     == `"vehicles[1].seats": must be at least 2, since the driver takes one`
