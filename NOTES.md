@@ -1,7 +1,7 @@
 # Notes
 
 ## Open questions
-None.
+- Rule 16 is kept wherever names are checked for repeats. Two lodgings may each have a fee of one name, so "Park fee" at one and "park fee" at another are accepted. Each is charged only on its own nights, but beside a jump they're listed under both spellings, as they were before. Should such a file be refused?
 
 ## Rules that must always hold
 1. Every traveler, guide and driver has a bed each night.
@@ -19,6 +19,7 @@ None.
 13. Where the program chooses the bands, no other choice within the limit takes less money.
 14. With `--free-from N`, a party of N or more pays for exactly one place fewer than it has guests, and a smaller party pays for every place. Without it, every party pays for every place.
 15. Listed vehicles, listed animals and options are never dropped altogether without a word.
+16. Two names that differ only in capitals or spacing are never taken for two things.
 
 ## Other rules
 - legacy/tour_pricing.py, as it stands, is the company's real pricing module.
@@ -34,7 +35,7 @@ None.
 - A jump's resources are listed by their rise per traveler, largest first. Equal rises go in the order rooms, vehicles, guides, pack animals, fees.
 - Beside a jump, things are counted by name for each day, so drivers count together whatever their wages. A change that's the same on several days is listed once.
 - Costs per guest are rounded only to be shown. Losses and jumps are decided on exact amounts.
-- A tour file is refused if it has an unknown field, or gives one name to two vehicles, two lodgings or two fees of the same night. Capitals, and spaces at either end, don't make it another name. A day's `night` still has to be spelled exactly as its lodging is.
+- A tour file is refused if it has an unknown field.
 - On a price sheet, every guest but a free leader pays the price of the band that holds the party's size. Those who asked for a separate room also pay the supplement, even a free leader, and a guest who's just left over doesn't.
 - A free leader counts as a guest in the party's size, its band and its group cost.
 - `--free-from` is at least 2 and at most `--to`. It may be below `--from`, and then every party on the sheet has a free place, and the last line still gives the number as it was asked for.

@@ -107,6 +107,8 @@ Start from examples/druk-path.json, whose rates are made up. Amounts are in one 
 
 A tour is refused if it lists a vehicle but has no drive, or has `pack_animals` but no trek. An empty list of vehicles is fine, and so is a lodging or a kind of vehicle that goes unused. **One forgotten `drive` or `trek` among several can't be noticed,** and that day is costed without it, so check the days in `itemize`.
 
+A tour is also refused if it gives one name to two vehicles, two lodgings or two fees of the same night. In that check, and the one for "driver", capitals don't count, and nor does white space anywhere in a name, or the invisible characters U+200B, U+200C, U+200D, U+2060 and U+FEFF. So "camp site" repeats "Campsite". **Other look-alikes count as different names,** such as one with a hyphen, a soft hyphen, a Cyrillic "а" or a Turkish "ı" in it, so a fee that's repeated that way is charged twice. Names are printed as typed, and a `night` has to match its lodging exactly.
+
 ## What's proved
 
 Apart from the first rule below, the proofs start from a tour that has been read and a party, and stop at the numbers that are handed to the reports. They hold whenever a party is costed, and don't show that it always can be.

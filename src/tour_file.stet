@@ -36,7 +36,7 @@ fn TourFile.tour(self) -> Tour {
   }
 
   if @days.is_empty() { fail InvalidTour { reason: "the tour has no days" } }
-  if @vehicles.any(vehicle => unicode.name_key(vehicle.name) == "driver") {
+  if @vehicles.any(vehicle => comparable(vehicle.name) == "driver") {
     fail InvalidTour { reason: `a vehicle can't be named "driver", as the drivers' wages are` }
   }
 
@@ -66,10 +66,22 @@ fn TourFile.tour(self) -> Tour {
 fn check_names(what: Str, names: [Name]) {
   var seen = Set<Text>()
   for name in names {
-    if not seen.add(unicode.name_key(name)) {
+    if not seen.add(comparable(name)) {
       fail InvalidTour { reason: "two {what} are named \"{name}\"" }
     }
   }
+}
+
+// Returns the same text for names that differ only in capitals or spacing. The gaps go first, since
+// one could part a letter from its accent.
+fn comparable(name: Str) -> Text {
+  var joined = ""
+  for char in name.chars {
+    is_invisible = char is '\u{200b}'..='\u{200d}' | '\u{2060}' | '\u{feff}'
+    if not char.is_space() and not is_invisible { joined.push_char(char) }
+  }
+
+  unicode.name_key(joined)
 }
 
 fn TourFile.fees_at(self, lodging: Lodging) -> List<Fee> { @nightly_fees + lodging.fees }
