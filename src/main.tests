@@ -141,6 +141,33 @@ test "a file that's named like an option doesn't repeat it" with scenarios {
   })
 }
 
+test "a size above the command's limit is a wrong option" with scenarios {
+  (command, option, limit) = each(
+    ("sheet", "--to", 100),
+    ("sheet", "--from", 100),
+    ("compare", "--to", 1000),
+    ("compare", "--from", 1000),
+    ("itemize", "--guests", 1000),
+  )
+  size = each("{limit + 1}", "99999999999999999999")
+  with_tool(() => {
+    expect run_command("{command} tour {option} {size}")
+      == wrong_option("{option} must be 1 to {limit}")
+
+    help = run_command("{command} --help").stdout.lines()
+    expect help.any(line => line.starts_with("  {option} ") and line.contains("(1 to {limit})"))
+  })
+}
+
+test "a size at the command's limit is costed" with scenarios {
+  command = each(
+    "sheet tour --from 100 --to 100",
+    "compare tour --from 1000 --to 1000",
+    "itemize tour --guests 1000",
+  )
+  with_tool(() => { expect run_command(command).exit_code == 0 })
+}
+
 test "a tour that can't be costed gets a message and no report" with scenarios {
   with_tool(() => {
     expect run_command("itemize x --guests 1") == refused(2, `"x": no such file or folder`)
