@@ -21,6 +21,10 @@ import ./sheet_report
 import ./tour { Count, Tour }
 import ./tour_file { InvalidTour }
 
+// Whatever the command line says, no work is started on a size above the owner's limits.
+claim before Plan.new(_, party) { party.guests <= 1000 }
+claim before Sheet.new(_, _, largest, _, _) { largest <= 100 }
+
 // Costs a tour by the rooms, vehicles, guides and pack animals that a party really needs.
 type Command =
   | compare(tour: cli.File, Compare)     // compare old and new quotes across party sizes
