@@ -26,7 +26,7 @@ That prints:
       vehicles per guest    137.50  ->    210.71  SUV 0 -> 1, driver 1 -> 2
       rooms per guest       205.67  ->    230.57  single room 0 -> 1, staff room 1 -> 2
 
-Quotes are per traveler. The old margin is what the whole group paid at the old quote, less its real cost. Without `--from` and `--to`, sizes 1 to 16 are compared.
+Quotes are per traveler. The old margin is what the whole group paid at the old quote, less its real cost. Without `--from` and `--to`, sizes 1 to 16 are compared. In `compare` and `itemize`, a party can have at most 1,000 guests.
 
 To see one party's costs day by day:
 
@@ -34,7 +34,7 @@ To see one party's costs day by day:
 
 `--places` adds who sits and sleeps where. In `compare` and `itemize`, `--separate 2` says that guests 1 and 2 asked for separate rooms.
 
-One mix of vehicles serves the whole tour. It's the one that makes the whole bill lowest, counting hire, drivers' wages, staff rooms and the fees per person that drivers pay. A tie goes to fewer vehicles, and then to the kinds listed first. If a small vehicle costs less per seat than a large one, the choice takes time and memory that grow with the square of the party's size: about 300 MB for 10,000 guests.
+One mix of vehicles serves the whole tour. It's the one that makes the whole bill lowest, counting hire, drivers' wages, staff rooms and the fees per person that drivers pay. A tie goes to fewer vehicles, and then to the kinds listed first. If a small vehicle costs less per seat than a large one, the choice takes time that grows with the square of the party's size. With seven such kinds, `compare --to 1000` takes about 25 seconds, where the example takes under one.
 
 Drivers stay for the whole tour, including a trek. They're paid, lodged and charged fees per person throughout, and the animals carry nothing for them. A company that sends its drivers home will pay less than is shown.
 
@@ -62,12 +62,12 @@ A band's price is the lowest whole amount at which every party from its first si
 
 | Option | What it does |
 |-|-|
-| `--from N`, `--to N` | The sizes, which are 1 to 16 by default. |
+| `--from N`, `--to N` | The sizes, which are 1 to 16 by default, and at most 100. |
 | `--bands N` | Allows at most N bands, or 4 by default, and chooses those that take the least money from one party of each size with no separate rooms. A tie goes to fewer bands, and then to those that end soonest. |
 | `--breaks 4,7,10` | Instead of that, starts one band at `--from` and one at each listed size. Each has to be above the one before, above `--from` and at most `--to`. |
 | `--free-from N` | In a party of N guests or more, one guest, the leader, doesn't pay the band's price. N is at least 2 and at most `--to`, and needn't be a band's first size. |
 
-Every party is costed in full, so the time grows with the cube of `--to`. The example takes about 0.6 seconds up to 100 guests, and 30 seconds up to 500.
+Every party is costed in full, so the time grows with the cube of `--to`. The example takes about 0.6 seconds up to 100 guests, and a tour with seven kinds of vehicle may take 3.
 
 ### A free place for the leader
 
@@ -111,12 +111,13 @@ A tour is also refused if it gives one name to two vehicles, two lodgings or two
 
 ## What's proved
 
-Apart from the first rule below, the proofs start from a tour that has been read and a party, and stop at the numbers that are handed to the reports. They hold whenever a party is costed, and don't show that it always can be.
+Apart from the first two rules below, the proofs start from a tour that has been read and a party, and stop at the numbers that are handed to the reports. They hold whenever a party is costed, and don't show that it always can be.
 
 Quotes, marked-up costs and the supplement come from the older Python module. It's proved that the right numbers are sent to Python and that its answers are used. All that happens in Python, including the markup, is only tested.
 
-**The tour file**
+**What's accepted**
 
+- No command costs a party of more than 1,000 guests, or starts on a sheet that goes above 100.
 - A file that lists vehicles is only accepted as a tour with those vehicles and a drive. One that has `pack_animals` is only accepted as a tour that has them on some day.
 
 **The plan**

@@ -31,24 +31,30 @@ type Command =
   | itemize(tour: cli.File, Itemize)     // list one party's costs, day by day
   | sheet(tour: cli.File, SheetOptions)  // print a price sheet, with bands of sizes
 
+const max_guests = 1000
+const max_sheet_guests = 100
+
+type PartySize = Int where 1 <= it <= max_guests
+type SheetSize = Int where 1 <= it <= max_sheet_guests
+
 data Compare {
-  smallest: Count = 1,  // the smallest party
-  largest: Count = 16,  // the largest party
-  separate: Size = 0,   // how many guests in each party asked for separate rooms
+  smallest: PartySize = 1,  // the smallest party
+  largest: PartySize = 16,  // the largest party
+  separate: Size = 0,       // how many guests in each party asked for separate rooms
 } where smallest <= largest, "--from is above --to"
 
 data Itemize {
-  guests: Count,       // the size of the party
+  guests: PartySize,   // the size of the party
   separate: Size = 0,  // how many guests asked for separate rooms
   places: Bool,        // also list who sits and sleeps where
 } where separate <= guests, "--separate is more than --guests"
 
 data SheetOptions {
-  smallest: Count = 1,   // the smallest party
-  largest: Count = 16,   // the largest party
-  bands: Count?,         // choose at most this many bands, or 4 if it's left out
-  breaks: Breaks?,       // instead, start a band at each of these sizes, as in 4,7,10
-  free_from: FreeFrom?,  // the leader travels free in a party of this size or more
+  smallest: SheetSize = 1,  // the smallest party
+  largest: SheetSize = 16,  // the largest party
+  bands: Count?,            // choose at most this many bands, or 4 if it's left out
+  breaks: Breaks?,          // instead, start a band at each of these sizes, as in 4,7,10
+  free_from: FreeFrom?,     // the leader travels free in a party of this size or more
 }
   where smallest <= largest, "--from is above --to",
     bands is none or breaks is none, "--bands can't be used with --breaks",
@@ -81,7 +87,9 @@ SheetOptions is cli.Cli {
 }
 
 fn read_command() -> Command {
-  command = cli.read<Command>("tour-prices", reject_repeats: true)
+  command = cli.read<Command>("tour-prices", reject_repeats: true) catch e {
+    fail with_size_limit(e)
+  }
 
   // `reject_repeats` only covers options that take a value, so this covers flags.
   var seen = Set<Text>()
@@ -93,6 +101,15 @@ fn read_command() -> Command {
   }
 
   command
+}
+
+// Of a size that's too large even for an Int, the library only says that it's out of range.
+fn with_size_limit(take e: cli.Error) -> cli.Error {
+  is_size = "{e.name}" is "--from" | "--to" | "--guests"
+  if not is_size or e.reason is not :invalid { return e }
+
+  limit = if e.command == "sheet" { max_sheet_guests } else { max_guests }
+  cli.invalid("tour-prices", "{e.name} must be 1 to {limit}")
 }
 
 fn read_tour(file: cli.File) -> Tour { tour_file.parse(io.read(file.path())) }

@@ -29,7 +29,7 @@ expect_text out 'Sizes quoted at a loss: 1, 2, 3, 4, 7'
 expect_text out 'Jump from 6 to 7 guests: vehicles'
 expect_text out 'Jump from 8 to 9 guests: guides'
 
-# Far beyond any real party, the printed items still add up to the cost that compare prints.
+# For the largest party, the printed items still add up to the cost that compare prints.
 expect_exit 0 "$PROGRAM" compare tour.json --to 1000 --separate 3
 compared=$(tr -d ,. < out | awk '$1 == 1000 { print $2 }')
 expect_exit 0 "$PROGRAM" itemize tour.json --guests 1000 --separate 3
@@ -37,10 +37,18 @@ itemized=$(tr -d ,. < out | awk '/[0-9] x / { cents += $NF } END { print cents }
 test "$itemized" -eq "$compared"
 
 # Choosing takes longest when a small vehicle costs less per seat in hire and wages. With the
-# drivers' beds it costs more here, so the 2,250 passengers get 321 minibuses and one SUV.
+# drivers' beds it costs more here, so the 1,125 passengers get 159 minibuses and 4 SUVs.
 sed 's/"per_drive": 95/"per_drive": 35/' tour.json > cheap-suv.json
-expect_exit 0 "$PROGRAM" itemize cheap-suv.json --guests 2000
-expect_text out '2,000 guests, 250 guides, 322 drivers'
+expect_exit 0 "$PROGRAM" itemize cheap-suv.json --guests 1000
+expect_text out '1,000 guests, 125 guides, 163 drivers'
+
+# With a dear minibus, they get 375 SUVs. Comparing up to that size makes such a choice for each.
+sed 's/"per_drive": 130/"per_drive": 400/' tour.json > dear-minibus.json
+expect_exit 0 "$PROGRAM" compare dear-minibus.json --to 1000
+compared=$(tr -d ,. < out | awk '$1 == 1000 { print $2 }')
+expect_exit 0 "$PROGRAM" itemize dear-minibus.json --guests 1000 --places
+expect_text out '1,000 guests, 125 guides, 375 drivers'
+test "$(tr -d ,. < out | awk '/^Group cost/ { print $NF }')" -eq "$compared"
 
 # A sheet of 100 sizes costs 5,150 parties. It's timed by hand, since this machine may be busy.
 expect_exit 0 "$PROGRAM" sheet tour.json --to 100
