@@ -25,6 +25,7 @@ pub data Item { charge: Charge, quantity: Size, amount: Price }
 pub type Bill { pub readonly items: List<Item> = [], pub readonly total: Price = 0 }
   claim @total == @items.sum(item => item.amount)
   claim every item in @items { item.amount == item.charge.rate * item.quantity }
+  claim every item in @items { item.quantity >= 1 }
   claim every charge: Charge { @items.count(item => item.charge == charge) <= 1 }
 
 pub fn Bill.new(plan: Plan) -> Bill {
