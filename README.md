@@ -32,7 +32,7 @@ To see one party's costs day by day:
 
     tmp/tour-prices itemize examples/druk-path.json --guests 7 --separate 2 --places
 
-`--places` adds who sits and sleeps where. In `compare` and `itemize`, `--separate 2` says that guests 1 and 2 asked for separate rooms.
+Nothing is listed with a quantity of 0, but an item with a rate of 0 is, and so are all five subtotals. `--places` adds who sits and sleeps where. In `compare` and `itemize`, `--separate 2` says that guests 1 and 2 asked for separate rooms.
 
 One mix of vehicles serves the whole tour. It's the one that makes the whole bill lowest, counting hire, drivers' wages, staff rooms and the fees per person that drivers pay. A tie goes to fewer vehicles, and then to the kinds listed first. If a small vehicle costs less per seat than a large one, the choice takes time that grows with the square of the party's size. With seven such kinds, `compare --to 1000` takes about 25 seconds, where the example takes under one.
 
@@ -132,6 +132,7 @@ Quotes, marked-up costs and the supplement come from the older Python module. It
 **The bill**
 
 - Each room, vehicle, driver, guide, animal and fee in the plan is charged once, under its own day, resource, name and rate. Nothing else is charged for.
+- No item has a quantity of 0.
 - Each of the five subtotals is what the plan spends on that resource.
 - The items add up exactly to the group's cost, and so do the subtotals.
 

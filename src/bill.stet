@@ -178,6 +178,8 @@ fn Bill.add(edit self, take charge: Charge, quantity: Size) {
 
   claim if succeeds { @grew_only_under(old charge.resource, old self) }
 
+  if quantity == 0 { return }
+
   amount = times(charge.rate, quantity)
   @total = plus(@total, amount)
   if edit @items.last_where(listed => listed.charge == charge) is some(item) {

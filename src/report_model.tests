@@ -93,7 +93,7 @@ fn Sketch.lines(self, outing: Outing, day: Int) -> List<Line> {
     tally(edit lines, :fees, "bed tax", stage.inn.bed_tax, walkers + outing.fleet.size)
   }
 
-  lines
+  lines.filter(line => line.quantity != 0)
 }
 
 fn tally(edit lines: List<Line>, account: Account, what: Str, rate: Int, quantity: Int = 1) {
