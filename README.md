@@ -4,7 +4,7 @@ Costs a tour by the rooms, vehicles, guides, pack animals and nightly fees that 
 
 ## Running it
 
-Building needs Python 3.11 or later and a C compiler. Keep the folder tour-prices.foreign beside the program.
+Building needs Python 3.11 or later and a C compiler. Keep the folder tour-prices.foreign beside the program. It holds a copy of legacy/tour_pricing.py, so an edit to that module needs a new build.
 
     stet build -o tmp/tour-prices
     tmp/tour-prices compare examples/druk-path.json --from 5 --to 8
@@ -26,7 +26,7 @@ That prints:
       vehicles per guest    137.50  ->    210.71  SUV 0 -> 1, driver 1 -> 2
       rooms per guest       205.67  ->    230.57  single room 0 -> 1, staff room 1 -> 2
 
-Quotes are per traveler. The old margin is what the whole group paid at the old quote, less its real cost. Without `--from` and `--to`, sizes 1 to 16 are compared. In `compare` and `itemize`, a party can have at most 1,000 guests.
+Quotes are per traveler. The old margin is what the whole group paid at the old quote, less its real cost. The old quotes had no single supplement, so none is counted. Without `--from` and `--to`, sizes 1 to 16 are compared. In `compare` and `itemize`, a party can have at most 1,000 guests.
 
 To see one party's costs day by day:
 
@@ -56,7 +56,7 @@ That prints:
 
     Single supplement: 130.00
 
-Every guest but a free leader pays the price of the band that holds the party's size, and each who asked for a separate room also pays the supplement. A margin is what a party pays, less its group cost. Each row names the party with the band's lowest.
+Every guest but a free leader pays the price of the band that holds the party's size, and each who asked for a separate room also pays the supplement. A margin is what a party pays, less its group cost. Each row names the party with the band's lowest. **The margins are for the company: cut that column from a sheet before an agent sees it.**
 
 A band's price is the lowest whole amount at which every party from its first size up to `--to` pays its marked-up cost, with any number of separate rooms. So prices never rise down the sheet, and a higher `--to` can raise them. The supplement is the old markup's price for two travelers, on two singles less one twin over all the nights, or on 0 if that's negative.
 
@@ -158,6 +158,6 @@ These hold whenever a sheet is made, with or without `--free-from`.
 
 **Checked on every call:** no new quote, and no party on a sheet, brings in less than the group's cost. If the module's markup ever comes out below that cost, the command stops with an error.
 
-**Only tested:** the Python module and src/old_pricing.py, the rest of reading the tour file, reading the options, that each size asked for is costed and compared with the next, that a valid tour isn't refused, the order of equal rises, which mix is hired when both cost and number of vehicles tie, which bands are chosen when both money and number of bands tie, and printing.
+**Only tested:** the Python module and src/old_pricing.py, the rest of reading the tour file, reading the options, that each size asked for is costed and compared with the next, that a valid tour or size isn't refused, the order of equal rises, which mix is hired when both cost and number of vehicles tie, which bands are chosen when both money and number of bands tie, and printing.
 
 src/model.tests compares the costing with a plain model, on generated tours of 1 to 9 days and up to 4 kinds of vehicle, with or without a last night. The model costs the whole tour with every mix, and one test draws prices that make many of them tie. src/report_model.tests runs all three commands on such tours, and compares every word that they print with the model's. For a sheet, the model tries every way to split up to 9 sizes into bands, with and without a free leader.
