@@ -1,10 +1,10 @@
 // The owner's examples of which vehicles make the whole bill lowest.
-import server/scenarios { CommandResult, run_command }
+import server/scenarios
 import ./bill { Bill }
-import ./main
 import ./money { Price }
 import ./people { Party }
 import ./plan { Plan }
+import ./running { printed, run_on }
 import ./samples { druk_path_json }
 import ./tour_file
 
@@ -12,7 +12,7 @@ test "two taxis aren't hired if their second driver's beds cost more than they s
     with scenarios {
   suv = `{ "name": "SUV", "seats": 4, "per_drive": 95, "driver_per_day": 25 }`
   taxi = `{ "name": "taxi", "seats": 4, "per_drive": 45, "driver_per_day": 25 }`
-  file = druk_path_json.utf8_lossy().replace(suv, "{suv}, {taxi}")
+  file = druk_path_json.replace(suv, "{suv}, {taxi}")
   expected = """
     Druk Path trek
 
@@ -28,11 +28,8 @@ test "two taxis aren't hired if their second driver's beds cost more than they s
       new quote           1,177.00  ->  1,236.00
       vehicles per guest    137.50  ->    171.43  taxi 0 -> 3, driver 1 -> 3, minibus 1 -> 0
       rooms per guest       205.67  ->    234.00  single room 0 -> 1, staff room 1 -> 2
-
     """
-  scenarios.run(main.main, autostart: false, files: [("tour", file)], () => {
-    expect run_command("compare tour --from 4 --to 7") == CommandResult { stdout: expected }
-  })
+  expect run_on(file, "compare tour --from 4 --to 7") == printed(expected)
 }
 
 // These write the parts of a tour file. Drivers have no wages, and there's one guide.

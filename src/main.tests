@@ -1,7 +1,7 @@
-// These tests run the real main on a simulated machine.
 import glue
-import server/scenarios { CommandResult, run_command, start_command, write_file }
+import server/scenarios { run_command, start_command, write_file }
 import ./old_pricing { OldPricing }
+import ./running { printed, refused, run_on, with_tour, wrong_option }
 import ./samples { druk_path_json }
 
 // A tour that's small enough to cost by hand. The van takes a driver, a guide and six guests.
@@ -16,14 +16,6 @@ const weekend = `
     "days": [{"title": "Arrive", "drive": true, "night": "inn"}, {"title": "Leave", "drive": true}]
   }
   `
-
-fn with_tool(scene: fn()) {
-  scenarios.run(main, autostart: false, files: [("tour", weekend)], scene)
-}
-
-fn refused(exit_code: u8, message: Str) -> CommandResult {
-  CommandResult { exit_code, stderr: "tour-prices: {message}\n" }
-}
 
 test "compare finds the sizes that were quoted at a loss, and the jumps" with scenarios {
   expected = """
@@ -40,22 +32,17 @@ test "compare finds the sizes that were quoted at a loss, and the jumps" with sc
       new quote           220.00  ->  255.00
       vehicles per guest   36.67  ->   62.86  van 1 -> 2, driver 1 -> 2
       rooms per guest      53.33  ->   60.00  single room 0 -> 1, staff room 1 -> 2
-
     """
-  with_tool(() => {
-    expect run_command("compare tour --from 6 --to 8") == CommandResult { stdout: expected }
-    expect run_command("compare tour --from 6 --to 6").stdout
-      .ends_with("at a loss: none\n\nThe cost per guest never rises between these sizes.\n")
-    expect run_command("compare tour --from 7 --to 6").exit_code == 2
-  })
+  expect run_on(weekend, "compare tour --from 6 --to 8") == printed(expected)
+  expect run_on(weekend, "compare tour --from 6 --to 6").stdout
+    .ends_with("at a loss: none\n\nThe cost per guest never rises between these sizes.\n")
+  expect run_on(weekend, "compare tour --from 7 --to 6").exit_code == 2
 }
 
 test "separate rooms can turn the standard group into a loss" with scenarios {
-  with_tool(() => {
-    lines = run_command("compare tour --to 6 --separate 5").stdout.lines().map(line => Text(line))
-    expect lines[0] == "Paro weekend, with separate rooms for up to 5 guests"
-    expect lines.has("Sizes quoted at a loss: 1, 2, 3, 4, 5, 6")
-  })
+  lines = run_on(weekend, "compare tour --to 6 --separate 5").stdout.lines().map(line => Text(line))
+  expect lines[0] == "Paro weekend, with separate rooms for up to 5 guests"
+  expect lines.has("Sizes quoted at a loss: 1, 2, 3, 4, 5, 6")
 }
 
 test "itemize lists each day's costs, and with --places, the seats and beds" with scenarios {
@@ -88,14 +75,11 @@ test "itemize lists each day's costs, and with --places, the seats and beds" wit
     pack animals    0.00
     fees          400.00
     Group cost    960.00
-
     """
-  with_tool(() => {
-    command = "itemize tour --guests 4 --separate 1"
-    expect run_command("{command} --places") == CommandResult { stdout: expected }
-    expect run_command(command).stdout.lines()
-      == expected.lines().filter(line => not line.starts_with("  -"))
-  })
+  command = "itemize tour --guests 4 --separate 1"
+  expect run_on(weekend, "{command} --places") == printed(expected)
+  expect run_on(weekend, command).stdout.lines()
+    == expected.lines().filter(line => not line.starts_with("  -"))
 }
 
 const village_walk = `
@@ -140,52 +124,40 @@ test "itemize leaves out animals that aren't hired, but not a room that's free" 
     pack animals        0.00
     fees          100,005.00
     Group cost    131,255.00
-
     """
-  with_tool(() => {
-    write_file("x", village_walk)
-    expect run_command("itemize x --guests 1000") == CommandResult { stdout: expected }
-  })
+  expect run_on(village_walk, "itemize tour --guests 1000") == printed(expected)
 }
 
 test "itemize refuses an impossible party" with scenarios {
-  with_tool(() => {
-    options = each("", "--guests 0", "--guests 2 --separate 3", "--guests 2 --separate -1")
-    result = run_command("itemize tour {options}")
-    expect result.exit_code == 2 and result.stdout == ""
-  })
+  options = each("", "--guests 0", "--guests 2 --separate 3", "--guests 2 --separate -1")
+  result = run_on(weekend, "itemize tour {options}")
+  expect result.exit_code == 2 and result.stdout == ""
 }
 
-fn wrong_option(message: Str) -> CommandResult { refused(2, "{message} (see --help)") }
-
 test "a second --breaks doesn't replace the first" with scenarios {
-  with_tool(() => {
-    expect run_command("sheet tour --breaks 4 --breaks 7")
-      == wrong_option("--breaks was given twice")
-  })
+  expect run_on(weekend, "sheet tour --breaks 4 --breaks 7")
+    == wrong_option("--breaks was given twice")
 }
 
 // The options come from the help, so a new one is tried too.
 test "no option can be given twice, even with the same value" with scenarios {
-  with_tool(() => {
-    command = each("compare", "itemize", "sheet")
-    help = run_command("{command} --help").stdout
-    options = help.lines().filter(line => line.starts_with("  --"))
-    expect options.size >= 3
+  command = each("compare", "itemize", "sheet")
+  help = run_on(weekend, "{command} --help").stdout
+  options = help.lines().filter(line => line.starts_with("  --"))
+  expect options.size >= 3
 
-    for line in options {
-      words = line.words().list()
-      name = words[0]
-      takes_value = words[1] == words[1].upper_ascii()
-      uses = if takes_value { "{name} 2 tour {name}=2" } else { "{name} tour {name}" }
-      needed = if command == "itemize" and name != "--guests" { "--guests 2" } else { "" }
-      expect run_command("{command} {uses} {needed}") == wrong_option("{name} was given twice")
-    }
-  })
+  for line in options {
+    words = line.words().list()
+    name = words[0]
+    takes_value = words[1] == words[1].upper_ascii()
+    uses = if takes_value { "{name} 2 tour {name}=2" } else { "{name} tour {name}" }
+    needed = if command == "itemize" and name != "--guests" { "--guests 2" } else { "" }
+    expect run_on(weekend, "{command} {uses} {needed}") == wrong_option("{name} was given twice")
+  }
 }
 
 test "a file that's named like an option doesn't repeat it" with scenarios {
-  with_tool(() => {
+  with_tour(weekend, () => {
     write_file("--places", weekend)
     expect run_command("itemize --guests 2 --separate 2 --places -- --places").exit_code == 0
   })
@@ -200,13 +172,11 @@ test "a size above the command's limit is a wrong option" with scenarios {
     ("itemize", "--guests", 1000),
   )
   size = each("{limit + 1}", "99999999999999999999")
-  with_tool(() => {
-    expect run_command("{command} tour {option} {size}")
-      == wrong_option("{option} must be 1 to {limit}")
+  expect run_on(weekend, "{command} tour {option} {size}")
+    == wrong_option("{option} must be 1 to {limit}")
 
-    help = run_command("{command} --help").stdout.lines()
-    expect help.any(line => line.starts_with("  {option} ") and line.contains("(1 to {limit})"))
-  })
+  help = run_on(weekend, "{command} --help").stdout.lines()
+  expect help.any(line => line.starts_with("  {option} ") and line.contains("(1 to {limit})"))
 }
 
 test "a size at the command's limit is costed" with scenarios {
@@ -215,29 +185,24 @@ test "a size at the command's limit is costed" with scenarios {
     "compare tour --from 1000 --to 1000",
     "itemize tour --guests 1000",
   )
-  with_tool(() => { expect run_command(command).exit_code == 0 })
+  expect run_on(weekend, command).exit_code == 0
 }
 
 test "a tour that can't be costed gets a message and no report" with scenarios {
-  with_tool(() => {
-    expect run_command("itemize x --guests 1") == refused(2, `"x": no such file or folder`)
+  expect run_on(weekend, "itemize x --guests 1") == refused(2, `"x": no such file or folder`)
 
-    write_file("x", weekend.replace(`"night": "inn"`, `"night": "hut"`))
-    expect run_command("itemize x --guests 1")
-      == refused(1, `in the tour file, day 1: no lodging is named "hut"`)
+  expect run_on(weekend.replace(`"night": "inn"`, `"night": "hut"`), "itemize tour --guests 1")
+    == refused(1, `in the tour file, day 1: no lodging is named "hut"`)
 
-    write_file("x", weekend.replace(`"amount": 100`, `"amount": 90000000000000000`))
-    expect run_command("itemize x --guests 2")
-      == refused(1, "the numbers are too large to add up exactly")
-  })
+  expect run_on(
+    weekend.replace(`"amount": 100`, `"amount": 90000000000000000`),
+    "itemize tour --guests 2",
+  ) == refused(1, "the numbers are too large to add up exactly")
 }
 
 fn expect_every_command_refuses(tour: [u8], reason: Str) {
-  with_tool(() => {
-    write_file("x", tour)
-    command = each("compare x --from 7 --to 7", "itemize x --guests 7", "sheet x")
-    expect run_command(command) == refused(1, "in the tour file, {reason}")
-  })
+  command = each("compare tour --from 7 --to 7", "itemize tour --guests 7", "sheet tour")
+  expect run_on(tour, command) == refused(1, "in the tour file, {reason}")
 }
 
 test "a tour that lists vehicles has to have a drive" with scenarios {
@@ -252,34 +217,28 @@ test "a tour that lists pack animals has to have a trek" with scenarios {
 
 test "a vehicle can't be billed as a driver" with scenarios {
   message = `a vehicle can't be named "driver", as the drivers' wages are`
-  with_tool(() => {
-    write_file("x", weekend.replace("van", each("driver", "Driver ")))
-    expect run_command("compare x") == refused(1, "in the tour file, {message}")
+  expect run_on(weekend.replace("van", each("driver", "Driver ")), "compare tour")
+    == refused(1, "in the tour file, {message}")
 
-    write_file("x", weekend.replace("van", "van with driver"))
-    expect run_command("compare x").stdout.contains("van with driver 1 -> 2, driver 1 -> 2\n")
-  })
+  expect run_on(weekend.replace("van", "van with driver"), "compare tour").stdout
+    .contains("van with driver 1 -> 2, driver 1 -> 2\n")
 }
 
 test "if the markup falls short for any size, there's no report" with scenarios {
-  with_tool(() => {
-    OldPricing.add_markup.answer_next(200)
-    OldPricing.add_markup.answer_next(231.42)
-    expect run_command("compare tour --from 6 --to 8")
-      == refused(1, "the old markup prices a party of 7 below its cost")
-  })
+  OldPricing.add_markup.answer_next(200)
+  OldPricing.add_markup.answer_next(231.42)
+  expect run_on(weekend, "compare tour --from 6 --to 8")
+    == refused(1, "the old markup prices a party of 7 below its cost")
 }
 
 test "an exception in Python gets a message and no report" with scenarios {
-  with_tool(() => {
-    OldPricing.quote.answer_next(glue.LibraryError { message: "division by zero" })
-    expect run_command("compare tour")
-      == refused(1, "the old pricing module failed: division by zero")
-  })
+  OldPricing.quote.answer_next(glue.LibraryError { message: "division by zero" })
+  expect run_on(weekend, "compare tour")
+    == refused(1, "the old pricing module failed: division by zero")
 }
 
 test "a reader that goes away ends the tool with 141" with scenarios {
-  with_tool(() => {
+  with_tour(weekend, () => {
     process = start_command("itemize tour --guests 1")
     process.close_output()
     expect process.wait_for_exit(1m) == 141

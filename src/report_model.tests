@@ -1,10 +1,10 @@
 // Runs the real main on generated tours, and compares every word that it prints with what the model
 // expects. main.tests checks how the columns are spaced.
-import server/scenarios { run_command }
+import server/scenarios
 import ./bands { StartingPrices }
-import ./main
 import ./model { Few, Sketch, fewest }
 import ./money { Money }
+import ./running { run_on }
 
 // These are in the order of `Sketch.costs`.
 table Account | label: Str {
@@ -209,14 +209,11 @@ fn number_of(what: Str, lines: [Line]) -> Int {
 }
 
 fn expect_report(sketch: Sketch, command: Str, expected: [Text]) {
-  file = sketch.file()
-  scenarios.run(main.main, autostart: false, files: [("tour", file)], () => {
-    outcome = run_command(command)
-    expect outcome.exit_code == 0 and outcome.stderr == ""
+  outcome = run_on(sketch.file(), command)
+  expect outcome.exit_code == 0 and outcome.stderr == ""
 
-    lines = outcome.stdout.lines().filter(line => not line.is_blank())
-    expect lines.map(line => line.words().list().join(" ")) == expected
-  })
+  lines = outcome.stdout.lines().filter(line => not line.is_blank())
+  expect lines.map(line => line.words().list().join(" ")) == expected
 }
 
 type Guests = Int where 1 <= it <= 20

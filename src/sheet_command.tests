@@ -1,8 +1,8 @@
 // Runs the real main's `sheet` on a simulated machine.
 import glue
-import server/scenarios { CommandResult, run_command }
-import ./main
+import server/scenarios
 import ./old_pricing { OldPricing }
+import ./running { printed, refused, run_on, wrong_option }
 import ./samples { druk_path_json }
 
 const haa_weekend = `
@@ -48,26 +48,6 @@ const temple_stay = `
   }
   `
 
-fn expect_outcome(tour: [u8], options: Str, expected: CommandResult) {
-  file = tour.utf8_lossy()
-  scenarios.run(main.main, autostart: false, files: [("tour", file)], () => {
-    expect run_command("sheet tour {options}") == expected
-  })
-}
-
-fn expect_sheet(tour: [u8], options: Str, sheet: Str) {
-  expect_outcome(tour, options, CommandResult { stdout: "{sheet}\n" })
-}
-
-fn expect_wrong_option(options: Str, message: Str) {
-  stderr = "tour-prices: {message} (see --help)\n"
-  expect_outcome(druk_path_json, options, CommandResult { exit_code: 2, stderr })
-}
-
-fn expect_not_costed(tour: [u8], options: Str, message: Str) {
-  expect_outcome(tour, options, CommandResult { exit_code: 1, stderr: "tour-prices: {message}\n" })
-}
-
 test "sizes 1 to 16 get four bands by default" with scenarios {
   sheet = """
     Druk Path trek
@@ -80,7 +60,7 @@ test "sizes 1 to 16 get four bands by default" with scenarios {
 
     Single supplement: 130.00
     """
-  expect_sheet(druk_path_json, "", sheet)
+  expect run_on(druk_path_json, "sheet tour") == printed(sheet)
 }
 
 test "no more bands are used than lower the takings" with scenarios {
@@ -96,7 +76,7 @@ test "no more bands are used than lower the takings" with scenarios {
 
     Single supplement: 130.00
     """
-  expect_sheet(druk_path_json, "--from 5 --to 12 --bands 20", sheet)
+  expect run_on(druk_path_json, "sheet tour --from 5 --to 12 --bands 20") == printed(sheet)
 }
 
 test "a night with cheap singles lowers the supplement" with scenarios {
@@ -110,7 +90,7 @@ test "a night with cheap singles lowers the supplement" with scenarios {
 
     Single supplement: 17.00
     """
-  expect_sheet(haa_weekend, "--from 2 --to 8 --bands 3", sheet)
+  expect run_on(haa_weekend, "sheet tour --from 2 --to 8 --bands 3") == printed(sheet)
 }
 
 test "a supplement of 0 is still printed" with scenarios {
@@ -122,7 +102,7 @@ test "a supplement of 0 is still printed" with scenarios {
 
     Single supplement: 0.00
     """
-  expect_sheet(haa_weekend.replace("60.1", "42"), "--from 4 --to 4", sheet)
+  expect run_on(haa_weekend.replace("60.1", "42"), "sheet tour --from 4 --to 4") == printed(sheet)
 }
 
 test "a tie goes to the sheet whose first band ends soonest" with scenarios {
@@ -135,7 +115,7 @@ test "a tie goes to the sheet whose first band ends soonest" with scenarios {
 
     Single supplement: 0.00
     """
-  expect_sheet(day_trip, "--to 7 --bands 2", sheet)
+  expect run_on(day_trip, "sheet tour --to 7 --bands 2") == printed(sheet)
 }
 
 test "given bands are kept, even where neighbors have the same price" with scenarios {
@@ -151,7 +131,7 @@ test "given bands are kept, even where neighbors have the same price" with scena
 
     Single supplement: 130.00
     """
-  expect_sheet(druk_path_json, "--from 2 --to 12 --breaks 4,6,7,12", sheet)
+  expect run_on(druk_path_json, "sheet tour --from 2 --to 12 --breaks 4,6,7,12") == printed(sheet)
 }
 
 test "a free place that the price already covers only adds a line" with scenarios {
@@ -166,7 +146,7 @@ test "a free place that the price already covers only adds a line" with scenario
     Single supplement: 130.00
     The leader travels free in a party of 16 or more.
     """
-  expect_sheet(druk_path_json, "--bands 3 --free-from 16", sheet)
+  expect run_on(druk_path_json, "sheet tour --bands 3 --free-from 16") == printed(sheet)
 }
 
 test "a free place works with given breaks" with scenarios {
@@ -180,7 +160,7 @@ test "a free place works with given breaks" with scenarios {
     Single supplement: 130.00
     The leader travels free in a party of 12 or more.
     """
-  expect_sheet(druk_path_json, "--from 2 --breaks 4 --free-from 12", sheet)
+  expect run_on(druk_path_json, "sheet tour --from 2 --breaks 4 --free-from 12") == printed(sheet)
 }
 
 test "a free place inside a band raises its price, and lowers the margin" with scenarios {
@@ -193,7 +173,7 @@ test "a free place inside a band raises its price, and lowers the margin" with s
     Single supplement: 20.00
     The leader travels free in a party of 5 or more.
     """
-  expect_sheet(temple_stay, "--from 3 --to 6 --bands 1 --free-from 5", sheet)
+  expect run_on(temple_stay, "sheet tour --from 3 --to 6 --bands 1 --free-from 5") == printed(sheet)
 }
 
 test "a party with a free leader and a separate room may just break even" with scenarios {
@@ -210,7 +190,7 @@ test "a party with a free leader and a separate room may just break even" with s
     Single supplement: 5.00
     The leader travels free in a party of 6 or more.
     """
-  expect_sheet(tour, "--from 3 --to 7 --bands 1 --free-from 6", sheet)
+  expect run_on(tour, "sheet tour --from 3 --to 7 --bands 1 --free-from 6") == printed(sheet)
 }
 
 test "a free place below --from goes to every party" with scenarios {
@@ -226,45 +206,53 @@ test "a free place below --from goes to every party" with scenarios {
     Single supplement: 0.00
     The leader travels free in a party of 2 or more.
     """
-  expect_sheet(day_trip, "--from 3 --to 5 --free-from 2", sheet)
+  expect run_on(day_trip, "sheet tour --from 3 --to 5 --free-from 2") == printed(sheet)
 }
 
 test "a free place needs someone else to pay" with scenarios {
-  expect_wrong_option("--free-from {each(1, 0, -2)}", "--free-from must be at least 2")
+  expect run_on(druk_path_json, "sheet tour --free-from {each(1, 0, -2)}")
+    == wrong_option("--free-from must be at least 2")
 }
 
 test "a free place has to start at a size that the sheet reaches" with scenarios {
-  expect_wrong_option(each("--to 12 --free-from 13", "--free-from 17"), "--free-from is above --to")
-  expect_wrong_option("--free-from 99999999999999999999", "--free-from is out of range")
+  options = each("--to 12 --free-from 13", "--free-from 17")
+  expect run_on(druk_path_json, "sheet tour {options}") == wrong_option("--free-from is above --to")
+  expect run_on(druk_path_json, "sheet tour --free-from 99999999999999999999")
+    == wrong_option("--free-from is out of range")
 }
 
 test "a free place starts at a whole number" with scenarios {
   size = each("", "ten", "4.5", "4,7")
-  expect_wrong_option("--free-from={size}", "--free-from has to be an integer")
+  expect run_on(druk_path_json, "sheet tour --free-from={size}")
+    == wrong_option("--free-from has to be an integer")
 }
 
 test "there has to be a band" with scenarios {
-  expect_wrong_option("--bands {each(0, -1)}", "--bands must be at least 1")
+  expect run_on(druk_path_json, "sheet tour --bands {each(0, -1)}")
+    == wrong_option("--bands must be at least 1")
 }
 
 test "bands are either chosen or given" with scenarios {
-  expect_wrong_option("--bands 4 --breaks 4,7,10", "--bands can't be used with --breaks")
+  expect run_on(druk_path_json, "sheet tour --bands 4 --breaks 4,7,10")
+    == wrong_option("--bands can't be used with --breaks")
 }
 
 test "breaks have to be whole numbers between commas" with scenarios {
   list = each("", ",", "4,", ",4", "4,,7", "4;7", "four", "4.0", "+4", "-4", "99999999999999999999")
-  expect_wrong_option("--breaks={list}", "--breaks has to be whole numbers between commas")
+  expect run_on(druk_path_json, "sheet tour --breaks={list}")
+    == wrong_option("--breaks has to be whole numbers between commas")
 }
 
 test "breaks have to rise within the sizes" with scenarios {
-  expect_wrong_option(
-    each("--from 4 --breaks 4,7", "--breaks 0", "--breaks 17", "--breaks 4,4", "--breaks 7,4"),
-    "each of --breaks has to be above the one before, above --from and at most --to",
-  )
+  options =
+    each("--from 4 --breaks 4,7", "--breaks 0", "--breaks 17", "--breaks 4,4", "--breaks 7,4")
+  message = "each of --breaks has to be above the one before, above --from and at most --to"
+  expect run_on(druk_path_json, "sheet tour {options}") == wrong_option(message)
 }
 
 test "the sizes can't be backward" with scenarios {
-  expect_wrong_option("--from 7 --to 6 --breaks 7", "--from is above --to")
+  expect run_on(druk_path_json, "sheet tour --from 7 --to 6 --breaks 7")
+    == wrong_option("--from is above --to")
 }
 
 test "if the markup falls short for any party, there's no sheet" with scenarios {
@@ -273,15 +261,17 @@ test "if the markup falls short for any party, there's no sheet" with scenarios 
   OldPricing.add_markup.answer_next(9000)
   OldPricing.add_markup.answer_next(1)
   message = "the old markup prices a party of 2 below its cost"
-  expect_not_costed(druk_path_json, "--from 2 --breaks 4", message)
+  expect run_on(druk_path_json, "sheet tour --from 2 --breaks 4") == refused(1, message)
 }
 
 test "an exception in Python gets a message and no sheet" with scenarios {
   OldPricing.add_markup.answer_next(glue.LibraryError { message: "division by zero" })
-  expect_not_costed(druk_path_json, "--breaks 4", "the old pricing module failed: division by zero")
+  expect run_on(druk_path_json, "sheet tour --breaks 4")
+    == refused(1, "the old pricing module failed: division by zero")
 }
 
 test "a tour that's too dear gets a message and no sheet" with scenarios {
   tour = druk_path_json.replace(`"amount": 100`, `"amount": 1000000000000000`)
-  expect_not_costed(tour, "--breaks 4", "the numbers are too large to add up exactly")
+  expect run_on(tour, "sheet tour --breaks 4")
+    == refused(1, "the numbers are too large to add up exactly")
 }
