@@ -1,3 +1,5 @@
+import server/scenarios
+import ./running { refused, run_on }
 import ./samples { druk_path, druk_path_json }
 
 test "each day gets its own drive, animals, lodging and fees" {
@@ -34,6 +36,21 @@ test "a day can't need what the tour doesn't have" {
   expect refusal_of_days(`{"title": "a", "night": "inn"}`) == `day 1: no lodging is named "inn"`
   expect refusal_of_days(`{"title": "a"}, {"title": "b"}`)
     == "day 1 needs a night, since it isn't the last day"
+}
+
+fn expect_every_command_refuses(tour: [u8], reason: Str) {
+  command = each("compare tour --from 7 --to 7", "itemize tour --guests 7", "sheet tour")
+  expect run_on(tour, command) == refused(1, "in the tour file, {reason}")
+}
+
+test "a tour that lists vehicles has to have a drive" with scenarios {
+  tour = druk_path_json.replace(`, "drive": true`, "")
+  expect_every_command_refuses(tour, "the tour has vehicles, but no day has a drive")
+}
+
+test "a tour that lists pack animals has to have a trek" with scenarios {
+  tour = druk_path_json.replace(`, "trek": true`, "")
+  expect_every_command_refuses(tour, "the tour has pack_animals, but no day has a trek")
 }
 
 test "a name can't be used twice" {

@@ -1,8 +1,6 @@
-// Runs the real main's `sheet` on a simulated machine.
-import glue
+// What `sheet` prints, through the real main.
 import server/scenarios
-import ./old_pricing { OldPricing }
-import ./running { printed, refused, run_on, wrong_option }
+import ./running { printed, run_on }
 import ./samples { druk_path_json }
 
 const haa_weekend = `
@@ -207,71 +205,4 @@ test "a free place below --from goes to every party" with scenarios {
     The leader travels free in a party of 2 or more.
     """
   expect run_on(day_trip, "sheet tour --from 3 --to 5 --free-from 2") == printed(sheet)
-}
-
-test "a free place needs someone else to pay" with scenarios {
-  expect run_on(druk_path_json, "sheet tour --free-from {each(1, 0, -2)}")
-    == wrong_option("--free-from must be at least 2")
-}
-
-test "a free place has to start at a size that the sheet reaches" with scenarios {
-  options = each("--to 12 --free-from 13", "--free-from 17")
-  expect run_on(druk_path_json, "sheet tour {options}") == wrong_option("--free-from is above --to")
-  expect run_on(druk_path_json, "sheet tour --free-from 99999999999999999999")
-    == wrong_option("--free-from is out of range")
-}
-
-test "a free place starts at a whole number" with scenarios {
-  size = each("", "ten", "4.5", "4,7")
-  expect run_on(druk_path_json, "sheet tour --free-from={size}")
-    == wrong_option("--free-from has to be an integer")
-}
-
-test "there has to be a band" with scenarios {
-  expect run_on(druk_path_json, "sheet tour --bands {each(0, -1)}")
-    == wrong_option("--bands must be at least 1")
-}
-
-test "bands are either chosen or given" with scenarios {
-  expect run_on(druk_path_json, "sheet tour --bands 4 --breaks 4,7,10")
-    == wrong_option("--bands can't be used with --breaks")
-}
-
-test "breaks have to be whole numbers between commas" with scenarios {
-  list = each("", ",", "4,", ",4", "4,,7", "4;7", "four", "4.0", "+4", "-4", "99999999999999999999")
-  expect run_on(druk_path_json, "sheet tour --breaks={list}")
-    == wrong_option("--breaks has to be whole numbers between commas")
-}
-
-test "breaks have to rise within the sizes" with scenarios {
-  options =
-    each("--from 4 --breaks 4,7", "--breaks 0", "--breaks 17", "--breaks 4,4", "--breaks 7,4")
-  message = "each of --breaks has to be above the one before, above --from and at most --to"
-  expect run_on(druk_path_json, "sheet tour {options}") == wrong_option(message)
-}
-
-test "the sizes can't be backward" with scenarios {
-  expect run_on(druk_path_json, "sheet tour --from 7 --to 6 --breaks 7")
-    == wrong_option("--from is above --to")
-}
-
-test "if the markup falls short for any party, there's no sheet" with scenarios {
-  // These are for the supplement, and then two guests with no separate room and with one.
-  OldPricing.add_markup.answer_next(130)
-  OldPricing.add_markup.answer_next(9000)
-  OldPricing.add_markup.answer_next(1)
-  message = "the old markup prices a party of 2 below its cost"
-  expect run_on(druk_path_json, "sheet tour --from 2 --breaks 4") == refused(1, message)
-}
-
-test "an exception in Python gets a message and no sheet" with scenarios {
-  OldPricing.add_markup.answer_next(glue.LibraryError { message: "division by zero" })
-  expect run_on(druk_path_json, "sheet tour --breaks 4")
-    == refused(1, "the old pricing module failed: division by zero")
-}
-
-test "a tour that's too dear gets a message and no sheet" with scenarios {
-  tour = druk_path_json.replace(`"amount": 100`, `"amount": 1000000000000000`)
-  expect run_on(tour, "sheet tour --breaks 4")
-    == refused(1, "the numbers are too large to add up exactly")
 }

@@ -1,0 +1,87 @@
+// What `itemize` prints, through the real main.
+import server/scenarios
+import ./running { printed, run_on }
+import ./samples { weekend_json }
+
+test "itemize lists each day's costs, and with --places, the seats and beds" with scenarios {
+  expected = """
+    Paro weekend: 4 guests, 1 guide, 1 driver
+
+    Day 1: Arrive (night: inn)
+      van          1 x  100.00  100.00
+      driver       1 x   10.00   10.00
+      guide        1 x   30.00   30.00
+      single room  2 x   80.00  160.00
+      twin room    1 x  100.00  100.00
+      staff room   1 x   20.00   20.00
+      levy         4 x  100.00  400.00
+      - van: driver 1, guide 1, guest 1, guest 2, guest 3, guest 4
+      - single room: guest 1
+      - twin room: guest 2, guest 3
+      - single room: guest 4
+      - staff room: guide 1, driver 1
+
+    Day 2: Leave
+      van     1 x  100.00  100.00
+      driver  1 x   10.00   10.00
+      guide   1 x   30.00   30.00
+      - van: driver 1, guide 1, guest 1, guest 2, guest 3, guest 4
+
+    rooms         280.00
+    vehicles      220.00
+    guides         60.00
+    pack animals    0.00
+    fees          400.00
+    Group cost    960.00
+    """
+  command = "itemize tour --guests 4 --separate 1"
+  expect run_on(weekend_json, "{command} --places") == printed(expected)
+  expect run_on(weekend_json, command).stdout.lines()
+    == expected.lines().filter(line => not line.starts_with("  -"))
+}
+
+const village_walk = `
+  {
+    "name": "Village walk",
+    "old_pricing": {"standard_size": 4, "standard_cost": 700, "markup_percent": 10},
+    "guides": {"guests_each": 8, "per_day": 45},
+    "vehicles": [],
+    "pack_animals": {"per_day": 22, "carries_kg": 50, "kg_per_person": 0, "camp_kg": 0},
+    "nightly_fees": [{"name": "development  fee", "amount": 100, "per": "guest"}],
+    "lodgings": [
+      {
+        "name": "farmhouse", "twin": 40, "single": 30, "staff_room": 0, "staff_beds": 4,
+        "fees": [{"name": "development fee 2", "amount": 5, "per": "group"}]
+      },
+      {"name": "spare inn", "twin": 90, "single": 70, "staff_room": 20, "staff_beds": 2}
+    ],
+    "days": [
+      {"title": "Walk up", "trek": true, "night": "farmhouse"},
+      {"title": "Walk down", "trek": true}
+    ]
+  }
+  `
+
+test "itemize leaves out animals that aren't hired, but not a room that's free" with scenarios {
+  expected = """
+    Village walk: 1,000 guests, 125 guides, 0 drivers
+
+    Day 1: Walk up (night: farmhouse)
+      guide               125 x   45.00    5,625.00
+      twin room           500 x   40.00   20,000.00
+      staff room           32 x    0.00        0.00
+      development  fee   1000 x  100.00  100,000.00
+      development fee 2     1 x    5.00        5.00
+
+    Day 2: Walk down
+      guide  125 x  45.00  5,625.00
+
+    rooms          20,000.00
+    vehicles            0.00
+    guides         11,250.00
+    pack animals        0.00
+    fees          100,005.00
+    Group cost    131,255.00
+    """
+  expect run_on(village_walk, "itemize tour --guests 1000") == printed(expected)
+}
