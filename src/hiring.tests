@@ -7,6 +7,7 @@ import ./plan { Plan }
 import ./running { printed, run_on }
 import ./samples { druk_path_json }
 import ./tour_file
+import ./tour_json { Amount }
 
 test "two taxis aren't hired if their second driver's beds cost more than they save"
     with scenarios {
@@ -32,117 +33,88 @@ test "two taxis aren't hired if their second driver's beds cost more than they s
   expect run_on(file, "compare tour --from 4 --to 7") == printed(expected)
 }
 
-// These write the parts of a tour file. Drivers have no wages, and there's one guide.
-fn vehicle(name: Str, seats: Int, per_drive: Int) -> Text {
-  """
-    \{"name": "{name}", "seats": {seats}, "per_drive": {per_drive}, "driver_per_day": 0}
-    """
+// Drivers have no wages in these tours.
+fn vehicle(name: Str, seats: Int, per_drive: Amount) -> tour_json.Vehicle {
+  tour_json.Vehicle { name, seats, per_drive, driver_per_day: 0 }
 }
 
-fn fee(name: Str, amount: Int, per: Str) -> Text {
-  """
-    \{"name": "{name}", "amount": {amount}, "per": "{per}"}
-    """
+fn fee(name: Str, amount: Amount, per: Str) -> tour_json.Fee { tour_json.Fee { name, amount, per } }
+
+fn lodging(
+  name: Str,
+  staff_room: Amount,
+  staff_beds: Int,
+  fees: [tour_json.Fee] = [],
+) -> tour_json.Lodging {
+  tour_json.Lodging { name, twin: 60, single: 40, staff_room, staff_beds, fees }
 }
 
-fn lodging(name: Str, staff_room: Int, staff_beds: Int, fees: Str = "") -> Text {
-  """
-    \{"name": "{name}", "twin": 60, "single": 40,
-      "staff_room": {staff_room}, "staff_beds": {staff_beds}, "fees": [{fees}]}
-    """
-}
-
-data Trip {
-  vehicles: List<Text>,
-  lodgings: List<Text>,
-  fees: List<Text> = [],
-  days: Text = `{"title": "To Punakha", "drive": true, "night": "inn"}`,
+// One drive with one guide, and then a night at the lodging that's named "inn".
+fn trip(vehicles: [tour_json.Vehicle], lodgings: [tour_json.Lodging]) -> tour_json.Tour {
+  tour_json.Tour {
+    guides: tour_json.Guides { guests_each: 12, per_day: 40 },
+    vehicles,
+    lodgings,
+    days: [tour_json.Day { drive: true, night: "inn" }],
+  }
 }
 
 // Returns the vehicles that are hired, and the group's cost.
-fn Trip.hired(self, guests: Int, separate: Size = 0) -> (Text, Price) {
-  tour = tour_file.parse("""
-    \{"name": "trip",
-      "old_pricing": \{"standard_size": 5, "standard_cost": 400, "markup_percent": 0},
-      "guides": \{"guests_each": 12, "per_day": 40},
-      "vehicles": [{@vehicles.join(", ")}],
-      "nightly_fees": [{@fees.join(", ")}],
-      "lodgings": [{@lodgings.join(", ")}],
-      "days": [{@days}]}
-    """)
-  plan = Plan.new(tour, Party { guests, separate })
-  (plan.fleet.map(hired => Text(hired.name)).join(" "), Bill.new(plan).total)
+fn hired(tour: tour_json.Tour, guests: Int, separate: Size = 0) -> (Text, Price) {
+  plan = Plan.new(tour_file.parse(tour.file()), Party { guests, separate })
+  (plan.fleet.map(kind => Text(kind.name)).join(" "), Bill.new(plan).total)
 }
 
 test "a second staff room counts against a second car" {
-  trip = Trip {
-    vehicles: [vehicle("car", 4, 50), vehicle("van", 8, 101)],
-    lodgings: [lodging("inn", staff_room: 20, staff_beds: 2)],
-  }
-
-  expect trip.hired(5) == ("van", 321)
+  tour = trip(vehicles: [vehicle("car", 4, 50), vehicle("van", 8, 101)], lodgings: [
+    lodging("inn", staff_room: 20, staff_beds: 2),
+  ])
+  expect hired(tour, 5) == ("van", 321)
 }
 
 test "a driver who takes a spare bed adds nothing for it" {
-  trip = Trip {
-    vehicles: [vehicle("car", 4, 50), vehicle("van", 8, 101)],
-    lodgings: [lodging("inn", staff_room: 20, staff_beds: 3)],
-  }
-
-  expect trip.hired(5, separate: 2) == ("car car", 340)
+  tour = trip(vehicles: [vehicle("car", 4, 50), vehicle("van", 8, 101)], lodgings: [
+    lodging("inn", staff_room: 20, staff_beds: 3),
+  ])
+  expect hired(tour, 5, separate: 2) == ("car car", 340)
 }
 
 test "drivers' fees per person count, both the tour's and a lodging's" {
-  trip = Trip {
-    vehicles: [vehicle("car", 4, 45), vehicle("van", 8, 100)],
-    lodgings: [
-      lodging("inn", staff_room: 20, staff_beds: 3),
-      lodging("camp", staff_room: 10, staff_beds: 3, fees: fee("park fee", 5, "person")),
-    ],
-    fees: [fee("town tax", 3, "person")],
-    days: `
-      {"title": "To Haa", "drive": true, "night": "inn"},
-      {"title": "Rest day", "night": "camp"},
-      {"title": "Walk to town"}
-      `,
-  }
-
-  expect trip.hired(5) == ("van", 647)
+  var tour = trip(vehicles: [vehicle("car", 4, 45), vehicle("van", 8, 100)], lodgings: [
+    lodging("inn", staff_room: 20, staff_beds: 3),
+    lodging("camp", staff_room: 10, staff_beds: 3, fees: [fee("park fee", 5, "person")]),
+  ])
+  tour.nightly_fees = [fee("town tax", 3, "person")]
+  tour.days += [tour_json.Day { night: "camp" }, tour_json.Day {}]
+  expect hired(tour, 5) == ("van", 647)
 }
 
 test "fees per guest or group don't count, and nor does a lodging that isn't used" {
-  trip = Trip {
-    vehicles: [vehicle("car", 4, 45), vehicle("van", 8, 100)],
-    lodgings: [
-      lodging("inn", staff_room: 20, staff_beds: 3),
-      lodging("unused lodge", staff_room: 500, staff_beds: 1, fees: fee("lodge fee", 90, "person")),
-    ],
-    fees: [fee("development fee", 100, "guest"), fee("parking", 30, "group")],
-  }
-
-  expect trip.hired(5) == ("car car", 840)
+  var tour = trip(vehicles: [vehicle("car", 4, 45), vehicle("van", 8, 100)], lodgings: [
+    lodging("inn", staff_room: 20, staff_beds: 3),
+    lodging("unused lodge", staff_room: 500, staff_beds: 1, fees: [fee("lodge fee", 90, "person")]),
+  ])
+  tour.nightly_fees = [fee("development fee", 100, "guest"), fee("parking", 30, "group")]
+  expect hired(tour, 5) == ("car car", 840)
 }
 
 test "equal bills go to fewer vehicles" {
-  trip = Trip {
-    vehicles: [vehicle("car", 4, 50), vehicle("van", 8, 120)],
-    lodgings: [lodging("inn", staff_room: 20, staff_beds: 2)],
-  }
-
-  expect trip.hired(5) == ("van", 340)
+  tour = trip(vehicles: [vehicle("car", 4, 50), vehicle("van", 8, 120)], lodgings: [
+    lodging("inn", staff_room: 20, staff_beds: 2),
+  ])
+  expect hired(tour, 5) == ("van", 340)
 }
 
 test "the best mix may have neither the lowest hire nor the fewest vehicles" {
-  trip = Trip {
+  tour = trip(
     vehicles: [vehicle("car", 4, 40), vehicle("van", 6, 65), vehicle("coach", 14, 150)],
     lodgings: [lodging("inn", staff_room: 30, staff_beds: 3)],
-  }
-
-  expect trip.hired(8) == ("van van", 440)
+  )
+  expect hired(tour, 8) == ("van van", 440)
 }
 
 test "equal bills with as many vehicles go to the kind that's listed first" {
-  trip = Trip {
+  tour = trip(
     vehicles: [
       vehicle("jeep", 5, 70),
       vehicle("car", 4, 50),
@@ -150,7 +122,6 @@ test "equal bills with as many vehicles go to the kind that's listed first" {
       vehicle("bus", 10, 145),
     ],
     lodgings: [lodging("inn", staff_room: 20, staff_beds: 3)],
-  }
-
-  expect trip.hired(7) == ("jeep jeep", 420)
+  )
+  expect hired(tour, 7) == ("jeep jeep", 420)
 }

@@ -6,6 +6,7 @@ import ./people { Party }
 import ./plan { Plan }
 import ./quotes { Quote }
 import ./tour_file { InvalidTour }
+import ./tour_json { Amount }
 
 pub type Cents = Int where 0 <= it <= 30_000
 pub type Few = Int where 1 <= it <= 9
@@ -51,80 +52,65 @@ pub fn Sketch.nights(self) -> Int {
   if @has_last_night { @stages.size } else { @stages.size - 1 }
 }
 
-fn decimal(cents: Int) -> Text { "{cents / 100}.{(cents % 100).zero_pad(2)}" }
-
-fn object(fields: [(Str, Text)]) -> Text {
-  members = fields.map(((name, value)) => "\"{name}\": {value}")
-  "\{{members.join(", ")}}"
-}
-
-fn array(items: [Text]) -> Text { "[{items.join(", ")}]" }
-
-fn fee(name: Str, cents: Int, per: Str) -> Text {
-  object([("name", "\"{name}\""), ("amount", decimal(cents)), ("per", "\"{per}\"")])
-}
-
 pub fn Sketch.file(self) -> Text { @file_listing(@has_drive(), @has_trek()) }
 
+fn fee(name: Str, cents: Int, per: Str) -> tour_json.Fee {
+  tour_json.Fee { name, amount: Amount.units(cents), per }
+}
+
 fn Sketch.file_listing(self, lists_vehicles: Bool, lists_animals: Bool) -> Text {
-  var vehicles = List<Text>(), lodgings = List<Text>(), days = List<Text>()
-  for index, ride in @rides {
-    vehicles.push(object([
-      ("name", "\"ride {index}\""),
-      ("seats", "{ride.passengers + 1}"),
-      ("per_drive", decimal(ride.hire)),
-      ("driver_per_day", decimal(ride.wage)),
-    ]))
+  var tour = tour_json.Tour {
+    name: "sketch",
+    old_pricing: tour_json.OldPricing {
+      standard_size: @standard_size,
+      standard_cost: Amount.units(@costs(@standard_size, 0).sum()),
+      markup_percent: @markup_percent,
+    },
+    guides: tour_json.Guides { guests_each: @guests_per_guide, per_day: Amount.units(@guide_wage) },
+    nightly_fees: [fee("guest fee", @guest_fee, "guest"), fee("person fee", @person_fee, "person")],
+    days: [],
+  }
+
+  if lists_vehicles {
+    for index, ride in @rides {
+      tour.vehicles.push(tour_json.Vehicle {
+        name: "ride {index}",
+        seats: ride.passengers + 1,
+        per_drive: Amount.units(ride.hire),
+        driver_per_day: Amount.units(ride.wage),
+      })
+    }
+  }
+
+  if lists_animals {
+    tour.pack_animals = tour_json.PackAnimals {
+      per_day: Amount.units(@animal_hire),
+      carries_kg: @animal_kg,
+      kg_per_person: @person_kg,
+      camp_kg: @camp_kg,
+    }
   }
 
   for index, stage in @stages {
-    name = "\"inn {index}\""
-    lodgings.push(object([
-      ("name", name),
-      ("twin", decimal(stage.inn.twin)),
-      ("single", decimal(stage.inn.single)),
-      ("staff_room", decimal(stage.inn.staff_room)),
-      ("staff_beds", "{stage.inn.staff_beds}"),
-      (
-        "fees",
-        array([
-          fee("group fee", stage.inn.group_fee, "group"),
-          fee("bed tax", stage.inn.bed_tax, "person"),
-        ]),
-      ),
-    ]))
-    days.push(object([
-      ("title", "\"stage {index}\""),
-      ("drive", "{stage.drive}"),
-      ("trek", "{stage.trek}"),
-      ("night", if index < @nights() { name } else { "null" }),
-    ]))
+    inn = stage.inn
+    tour.lodgings.push(tour_json.Lodging {
+      name: "inn {index}",
+      twin: Amount.units(inn.twin),
+      single: Amount.units(inn.single),
+      staff_room: Amount.units(inn.staff_room),
+      staff_beds: inn.staff_beds,
+      fees: [fee("group fee", inn.group_fee, "group"), fee("bed tax", inn.bed_tax, "person")],
+    })
+
+    tour.days.push(tour_json.Day {
+      title: "stage {index}",
+      drive: stage.drive,
+      trek: stage.trek,
+      night: if index < @nights() { "inn {index}" } else { none },
+    })
   }
 
-  old_pricing = object([
-    ("standard_size", "{@standard_size}"),
-    ("standard_cost", decimal(@costs(@standard_size, 0).sum())),
-    ("markup_percent", "{@markup_percent}"),
-  ])
-  pack_animals = object([
-    ("per_day", decimal(@animal_hire)),
-    ("carries_kg", "{@animal_kg}"),
-    ("kg_per_person", "{@person_kg}"),
-    ("camp_kg", "{@camp_kg}"),
-  ])
-  object([
-    ("name", "\"sketch\""),
-    ("old_pricing", old_pricing),
-    ("guides", object([("guests_each", "{@guests_per_guide}"), ("per_day", decimal(@guide_wage))])),
-    ("vehicles", if lists_vehicles { array(vehicles) } else { "[]" }),
-    ("pack_animals", if lists_animals { pack_animals } else { "null" }),
-    (
-      "nightly_fees",
-      array([fee("guest fee", @guest_fee, "guest"), fee("person fee", @person_fee, "person")]),
-    ),
-    ("lodgings", array(lodgings)),
-    ("days", array(days)),
-  ])
+  tour.file()
 }
 
 pub fn fewest(need: Int, each_holds: Int) -> Int {

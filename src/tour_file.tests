@@ -1,6 +1,7 @@
 import server/scenarios
 import ./running { refused, run_on }
 import ./samples { druk_path, druk_path_json }
+import ./tour_json
 
 test "each day gets its own drive, animals, lodging and fees" {
   days = druk_path().days
@@ -21,20 +22,16 @@ fn refusal(source: [u8]) -> Text {
 
 fn refusal_after(before: Str, after: Str) -> Text { refusal(druk_path_json.replace(before, after)) }
 
-fn refusal_of_days(days: Str) -> Text {
-  start = `{"name": "Walk", "nightly_fees": [], "guides": {"guests_each": 1, "per_day": 1},`
-  terms = `"old_pricing": {"standard_size": 1, "standard_cost": 1, "markup_percent": 0},`
-  refusal("{start} {terms} \"days\": [{days}]}")
-}
+fn refusal_of_days(days: [tour_json.Day]) -> Text { refusal(tour_json.Tour { days }.file()) }
 
 test "a day can't need what the tour doesn't have" {
-  expect refusal_of_days(`{"title": "a"}`) == "accepted"
-  expect refusal_of_days("") == "the tour has no days"
-  expect refusal_of_days(`{"title": "a", "drive": true}`) == "the tour has a drive, but no vehicles"
-  expect refusal_of_days(`{"title": "a", "trek": true}`)
+  expect refusal_of_days([tour_json.Day {}]) == "accepted"
+  expect refusal_of_days([]) == "the tour has no days"
+  expect refusal_of_days([tour_json.Day { drive: true }]) == "the tour has a drive, but no vehicles"
+  expect refusal_of_days([tour_json.Day { trek: true }])
     == "day 1 has a trek, but the tour has no pack_animals"
-  expect refusal_of_days(`{"title": "a", "night": "inn"}`) == `day 1: no lodging is named "inn"`
-  expect refusal_of_days(`{"title": "a"}, {"title": "b"}`)
+  expect refusal_of_days([tour_json.Day { night: "inn" }]) == `day 1: no lodging is named "inn"`
+  expect refusal_of_days([tour_json.Day {}, tour_json.Day {}])
     == "day 1 needs a night, since it isn't the last day"
 }
 
