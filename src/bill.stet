@@ -1,6 +1,7 @@
 // Prices everything that a plan uses.
 import ./fleet { cents_at_stake, could_hire, fleet_cents, staff_night_cents }
 import ./money { Price, plus, times }
+import ./names { reserved_for_drivers }
 import ./people { Group, Party }
 import ./plan { DayPlan, Plan }
 import ./rooms { Room, RoomKind, no_room_is_spare }
@@ -116,7 +117,8 @@ fn Bill.add_daytime(edit self, day: Int, planned: DayPlan, plan: Plan) {
 
     invariant @grew_only_under(:vehicles, old self)
 
-    @add(Charge { day, resource: :vehicles, what: "driver", rate: vehicle.driver_per_day }, 1)
+    wage = vehicle.driver_per_day
+    @add(Charge { day, resource: :vehicles, what: reserved_for_drivers, rate: wage }, 1)
   }
 
   guiding = Charge { day, resource: :guides, what: "guide", rate: plan.guiding.per_day }

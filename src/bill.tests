@@ -1,8 +1,7 @@
 import ./money { Overflow }
 import ./people { Party }
-import ./samples { druk_path, druk_path_json }
+import ./samples { druk_path }
 import ./tour { Guides, Tour }
-import ./tour_file { InvalidTour }
 
 fn lines_of(bill: Bill, day: Int) -> List<Text> {
   items = bill.items.filter(item => item.charge.day == day)
@@ -47,22 +46,4 @@ test "a month-long tour costs as much as its parts" {
 test "a total that doesn't fit is a failure" {
   tour = Tour { ..druk_path(), guides: Guides { guests_each: 8, per_day: 90_000_000_000_000_000 } }
   expect Bill.new(Plan.new(tour, Party { guests: 1 })) fails Overflow {}
-}
-
-// Things are counted by name within a resource. The names tried come from a bill that has one of
-// everything, so a new kind of item is tried too.
-test "two things under one resource never share a name" {
-  party = Party { guests: 7 }
-  items = Bill.new(Plan.new(druk_path(), party)).items
-  things = Set.of(items.map(item => (item.charge.resource, item.charge.what))).keys()
-  (resource, name) = each((Resource.vehicles, "SUV"), (Resource.fees, "campsite fee"))
-  (other_resource, new_name) = each(things)
-  renamed = druk_path_json.replace(name, new_name)
-  if other_resource == resource and new_name != name {
-    expect tour_file.parse(renamed) fails InvalidTour { .. }
-  } else {
-    bill = Bill.new(Plan.new(tour_file.parse(renamed), party))
-    expect bill.items.map(item => (item.quantity, item.amount))
-      == items.map(item => (item.quantity, item.amount))
-  }
 }

@@ -17,15 +17,6 @@ test "a tour that can't be costed gets a message and no report" with scenarios {
     == refused(1, "the numbers are too large to add up exactly")
 }
 
-test "a vehicle can't be billed as a driver" with scenarios {
-  message = `a vehicle can't be named "driver", as the drivers' wages are`
-  expect run_on(weekend_json.replace("van", each("driver", "Driver ")), "compare tour")
-    == refused(1, "in the tour file, {message}")
-
-  expect run_on(weekend_json.replace("van", "van with driver"), "compare tour").stdout
-    .contains("van with driver 1 -> 2, driver 1 -> 2\n")
-}
-
 test "if the markup falls short for any size, there's no report" with scenarios {
   OldPricing.add_markup.answer_next(200)
   OldPricing.add_markup.answer_next(231.42)

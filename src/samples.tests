@@ -1,4 +1,4 @@
-// The tours that several modules' tests share.
+// The tours that several modules' tests share, and a way to ask why one is refused.
 import ./tour { Tour }
 import ./tour_file
 
@@ -18,3 +18,14 @@ pub const weekend_json = `
     "days": [{"title": "Arrive", "drive": true, "night": "inn"}, {"title": "Leave", "drive": true}]
   }
   `
+
+// Returns the reason that a tour file is refused, or "accepted".
+pub fn refusal(file: [u8]) -> Text {
+  _ = tour_file.parse(file) catch e { return e.reason }
+  "accepted"
+}
+
+// The same, for the Druk Path's file with one text replaced by another.
+pub fn refusal_after(before: Str, after: Str) -> Text {
+  refusal(druk_path_json.replace(before, after))
+}

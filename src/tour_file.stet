@@ -1,6 +1,6 @@
 // Reads a tour from JSON. README.md describes the file.
 import json { Json }
-import unicode
+import ./names { first_repeat, is_reserved, reserved_for_drivers }
 import ./old_pricing { Terms }
 import ./tour { Day, Fee, Guides, Lodging, Name, PackAnimals, Tour, Vehicle, has_transport }
 
@@ -36,8 +36,9 @@ fn TourFile.tour(self) -> Tour {
   }
 
   if @days.is_empty() { fail InvalidTour { reason: "the tour has no days" } }
-  if @vehicles.any(vehicle => comparable(vehicle.name) == "driver") {
-    fail InvalidTour { reason: `a vehicle can't be named "driver", as the drivers' wages are` }
+  if @vehicles.any(vehicle => is_reserved(vehicle.name)) {
+    reason = "a vehicle can't be named \"{reserved_for_drivers}\", as the drivers' wages are"
+    fail InvalidTour { reason }
   }
 
   check_names("vehicles", @vehicles.map(vehicle => vehicle.name))
@@ -64,24 +65,9 @@ fn TourFile.tour(self) -> Tour {
 }
 
 fn check_names(what: Str, names: [Name]) {
-  var seen = Set<Text>()
-  for name in names {
-    if not seen.add(comparable(name)) {
-      fail InvalidTour { reason: "two {what} are named \"{name}\"" }
-    }
+  if first_repeat(names) is some(name) {
+    fail InvalidTour { reason: "two {what} are named \"{name}\"" }
   }
-}
-
-// Returns the same text for names that differ only in capitals or spacing. The gaps go first, since
-// one could part a letter from its accent.
-fn comparable(name: Str) -> Text {
-  var joined = ""
-  for char in name.chars {
-    is_invisible = char is '\u{200b}'..='\u{200d}' | '\u{2060}' | '\u{feff}'
-    if not char.is_space() and not is_invisible { joined.push_char(char) }
-  }
-
-  unicode.name_key(joined)
 }
 
 fn TourFile.fees_at(self, lodging: Lodging) -> List<Fee> { @nightly_fees + lodging.fees }

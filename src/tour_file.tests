@@ -1,6 +1,6 @@
 import server/scenarios
 import ./running { refused, run_on }
-import ./samples { druk_path, druk_path_json }
+import ./samples { druk_path, druk_path_json, refusal, refusal_after }
 import ./tour_json
 
 test "each day gets its own drive, animals, lodging and fees" {
@@ -14,13 +14,6 @@ test "each day gets its own drive, animals, lodging and fees" {
   expect camp.fees.map(fee => "{fee.name} {fee.amount}")
     == ["development fee 100.00", "campsite fee 12.00"]
 }
-
-fn refusal(source: [u8]) -> Text {
-  _ = parse(source) catch e { return e.reason }
-  "accepted"
-}
-
-fn refusal_after(before: Str, after: Str) -> Text { refusal(druk_path_json.replace(before, after)) }
 
 fn refusal_of_days(days: [tour_json.Day]) -> Text { refusal(tour_json.Tour { days }.file()) }
 
@@ -48,80 +41,6 @@ test "a tour that lists vehicles has to have a drive" with scenarios {
 test "a tour that lists pack animals has to have a trek" with scenarios {
   tour = druk_path_json.replace(`, "trek": true`, "")
   expect_every_command_refuses(tour, "the tour has pack_animals, but no day has a trek")
-}
-
-test "a name can't be used twice" {
-  expect refusal_after("SUV", "minibus") == `two vehicles are named "minibus"`
-  expect refusal_after("Thimphu hotel", "camp") == `two lodgings are named "camp"`
-  expect refusal_after("campsite", "development") == `two fees at camp are named "development fee"`
-}
-
-test "a name is the same in another case, or with a space at either end" {
-  fee = each("Development Fee", "development fee ", "\u{a0}development fee")
-  expect refusal_after("campsite fee", fee) == "two fees at camp are named \"{fee}\""
-  expect refusal_after("SUV", "Minibus") == `two vehicles are named "Minibus"`
-  expect refusal_after("Thimphu hotel", "camp ") == `two lodgings are named "camp"`
-  expect refusal_after("campsite fee", "development fee 2") == "accepted"
-}
-
-test "a name is the same with other spacing inside it" {
-  fee = each("development  fee", "development\u{a0}fee", "develop\u{200b}ment fee")
-  expect refusal_after("campsite fee", fee) == "two fees at camp are named \"{fee}\""
-
-  bus = "Mini\u{a0}bus\u{200b}"
-  expect refusal_after("SUV", bus) == "two vehicles are named \"{bus}\""
-
-  lodgings = druk_path_json.replace("Paro hotel", "Campsite").replace("Thimphu hotel", "camp site")
-  expect refusal(lodgings) == `two lodgings are named "camp site"`
-  expect refusal_after("SUV", "dri ver").starts_with(`a vehicle can't be named "driver"`)
-}
-
-// All of Unicode's white space that a name may hold, and then the five invisible characters.
-const gaps = " \u{a0}\u{1680}\u{2000}\u{2001}\u{2002}\u{2003}\u{2004}\u{2005}\u{2006}\u{2007}"
-  + "\u{2008}\u{2009}\u{200a}\u{202f}\u{205f}\u{3000}\u{200b}\u{200c}\u{200d}\u{2060}\u{feff}"
-
-type Slip = gap(at: u8, kind: u8) | capital(at: u8)
-type Slips = List<Slip> where it.size <= 8
-
-fn typed_with(slips: Slips, name: Str) -> Text {
-  var parts = name.char_list().map(char => "{char}")
-  kinds = gaps.char_list()
-  for slip in slips {
-    match slip {
-      :gap(at, kind) => parts.insert(Int(at) % (parts.size + 1), "{kinds[Int(kind) % kinds.size]}")
-      :capital(at) => parts[Int(at) % parts.size] = unicode.upper(parts[Int(at) % parts.size])
-    }
-  }
-
-  parts.join("")
-}
-
-// Each of these pairs is two vehicles, two lodgings or two fees of one night.
-fn with_pair_named(first: Str, second: Str) -> List<u8> {
-  (one, other) =
-    each(("minibus", "SUV"), ("Paro hotel", "camp"), ("development fee", "campsite fee"))
-  druk_path_json.replace("\"{one}\"", "\"{first}\"").replace("\"{other}\"", "\"{second}\"")
-}
-
-test "no capitals or spacing make two things of one name" (first: Slips, second: Slips) {
-  // An accent may be typed as a character of its own, and a gap may then come before it.
-  (name, again) = each(("yak", "yak"), ("café", "cafe\u{301}"), ("སྤ་རོ", "སྤ་རོ"))
-  repeat = typed_with(second, again)
-  expect refusal(with_pair_named(typed_with(first, name), repeat))
-    .ends_with(" are named \"{repeat}\"")
-}
-
-test "no capitals or spacing let a vehicle be named driver" (slips: Slips) {
-  expect refusal_after("SUV", typed_with(slips, "driver"))
-    .starts_with(`a vehicle can't be named "driver"`)
-}
-
-test "names that differ in any other way are two things, and are kept as typed" (slips: Slips) {
-  // The last three have a soft hyphen, a Cyrillic letter and a wide letter.
-  name = typed_with(slips, each("yaks", "ya-k", "yák", "ya\u{ad}k", "y\u{430}k", "\u{ff59}ak"))
-  tour = parse(with_pair_named("yak", name))
-  camp = tour.days[1].lodging else panic("day 2 ends at camp")
-  expect tour.vehicles[1].name == name or camp.name == name or camp.fees[1].name == name
 }
 
 test "a night has to match its lodging exactly" {
