@@ -1,6 +1,9 @@
 // Which vehicles are hired.
 import server/scenarios
 import ./bill { Bill }
+import ./model/costing
+import ./model/sketch { Sketch }
+import ./model/sketch_file { file_of }
 import ./money { Price }
 import ./people { Party }
 import ./plan { Plan }
@@ -168,6 +171,33 @@ test "equal bills with as many vehicles go to the kind that's listed first" {
     lodgings: [lodging("inn", staff_room: 20, staff_beds: 3)],
   )
   expect hired(tour, 7) == ("jeep jeep", 420)
+}
+
+// With every price that bears on the choice at 0, 1 or 2 cents, many mixes tie.
+fn with_ties(take sketch: Sketch) -> Sketch {
+  sketch.person_fee %= 3
+  for edit kind in sketch.vehicles {
+    kind.per_drive %= 3
+    kind.driver_per_day %= 3
+  }
+
+  for edit day in sketch.days {
+    day.lodging.staff_room %= 3
+    day.lodging.bed_tax %= 3
+  }
+
+  sketch
+}
+
+test "ties are settled as in the model" (drawn: Sketch) {
+  sketch = with_ties(drawn)
+  tour = tour_file.parse(file_of(sketch))
+  for guests in 1..=12 {
+    fleet = Plan.new(tour, Party { guests }).fleet
+    for kind, count in costing.cheapest_mix(sketch, guests, 0).counts {
+      expect fleet.count(chosen => chosen.name == "vehicle {kind}") == count
+    }
+  }
 }
 
 // Amounts that are too large to bill.

@@ -2,32 +2,25 @@
 // expects. main.tests checks how the columns are spaced.
 import server/scenarios
 import ./bands { StartingPrices }
-import ./model { Few, Sketch, fewest }
+import ./model/costing { Resource, cheapest_mix, costs, fewest, marked_up, new_quote, old_quote }
+import ./model/sketch { Few, Sketch }
+import ./model/sketch_file { file_of }
 import ./money { Money }
 import ./running { run_on }
 
-// These are in the order of `Sketch.costs`.
-table Account | label: Str {
-  rooms       | "rooms"
-  vehicles    | "vehicles"
-  guides      | "guides"
-  animals     | "pack animals"
-  fees        | "fees"
-}
-
-// `fleet` has an index into the sketch's rides for each vehicle, with the largest first.
+// `fleet` has an index into the sketch's vehicles for each vehicle, with the largest first.
 data Outing { guests: Int, separate: Int, guides: Int, fleet: List<Int> }
 
 // A vehicle or a room, and who is in it.
 data Place { name: Text, rate: Int, people: List<Text> }
 
-data Line { account: Account, what: Text, rate: Int, quantity: Int }
+data Line { resource: Resource, what: Text, rate: Int, quantity: Int }
 
 fn Sketch.outing(self, guests: Int, separate: Int) -> Outing {
   guides = fewest(guests, @guests_per_guide)
   var fleet = List<Int>()
-  for ride, count in @transport(guests, separate).counts { fleet.grow_by(count, ride) }
-  Outing { guests, separate, guides, fleet: fleet.sorted_by(ride => -@rides[ride].passengers) }
+  for kind, count in cheapest_mix(self, guests, separate).counts { fleet.grow_by(count, kind) }
+  Outing { guests, separate, guides, fleet: fleet.sorted_by(kind => -@vehicles[kind].passengers) }
 }
 
 fn named(role: Str, count: Int) -> List<Text> {
@@ -35,13 +28,13 @@ fn named(role: Str, count: Int) -> List<Text> {
 }
 
 fn Sketch.cars(self, outing: Outing, day: Int) -> List<Place> {
-  if not @stages[day].drive { return [] }
+  if not @days[day].drive { return [] }
 
   var cars = List<Place>(), waiting = named("guide", outing.guides) + named("guest", outing.guests)
   for driver, kind in outing.fleet {
     var people: List<Text> = ["driver {driver + 1}"]
-    for _ in 0..min(@rides[kind].passengers, waiting.size) { people.push(waiting.remove(0)) }
-    cars.push(Place { name: "ride {kind}", rate: @rides[kind].hire, people })
+    for _ in 0..min(@vehicles[kind].passengers, waiting.size) { people.push(waiting.remove(0)) }
+    cars.push(Place { name: "vehicle {kind}", rate: @vehicles[kind].per_drive, people })
   }
 
   cars
@@ -50,57 +43,64 @@ fn Sketch.cars(self, outing: Outing, day: Int) -> List<Place> {
 fn Sketch.rooms(self, outing: Outing, day: Int) -> List<Place> {
   if day >= @nights() { return [] }
 
-  inn = @stages[day].inn
+  lodging = @days[day].lodging
   guests = named("guest", outing.guests)
   alone = min(outing.separate, outing.guests)
   staff = named("guide", outing.guides) + named("driver", outing.fleet.size)
-  var rooms =
-    guests[..alone].map(guest => Place { name: "single room", rate: inn.single, people: [guest] })
+  var rooms = guests[..alone].map(guest => Place {
+    name: "single room",
+    rate: lodging.single,
+    people: [guest],
+  })
+
   for people in guests[alone..].chunks(2) {
     rooms.push(
       if people.size == 2 {
-        Place { name: "twin room", rate: inn.twin, people }
+        Place { name: "twin room", rate: lodging.twin, people }
       } else {
-        Place { name: "single room", rate: inn.single, people }
+        Place { name: "single room", rate: lodging.single, people }
       }
     )
   }
 
-  for people in staff.chunks(inn.staff_beds) {
-    rooms.push(Place { name: "staff room", rate: inn.staff_room, people })
+  for people in staff.chunks(lodging.staff_beds) {
+    rooms.push(Place { name: "staff room", rate: lodging.staff_room, people })
   }
 
   rooms
 }
 
 fn Sketch.lines(self, outing: Outing, day: Int) -> List<Line> {
-  stage = @stages[day]
+  today = @days[day]
   walkers = outing.guests + outing.guides
   var lines = List<Line>()
   for car in @cars(outing, day) { tally(edit lines, :vehicles, car.name, car.rate) }
-  for kind in outing.fleet { tally(edit lines, :vehicles, "driver", @rides[kind].wage) }
-  tally(edit lines, :guides, "guide", @guide_wage, outing.guides)
-  if stage.trek {
-    animals = fewest(@camp_kg + walkers * @person_kg, @animal_kg)
-    tally(edit lines, :animals, "pack animal", @animal_hire, animals)
+  for kind in outing.fleet {
+    tally(edit lines, :vehicles, "driver", @vehicles[kind].driver_per_day)
+  }
+
+  tally(edit lines, :guides, "guide", @guide_per_day, outing.guides)
+  if today.trek {
+    animals = fewest(@camp_kg + walkers * @kg_per_person, @carries_kg)
+    tally(edit lines, :pack_animals, "pack animal", @animal_per_day, animals)
   }
 
   for room in @rooms(outing, day) { tally(edit lines, :rooms, room.name, room.rate) }
   if day < @nights() {
     tally(edit lines, :fees, "guest fee", @guest_fee, outing.guests)
     tally(edit lines, :fees, "person fee", @person_fee, walkers + outing.fleet.size)
-    tally(edit lines, :fees, "group fee", stage.inn.group_fee)
-    tally(edit lines, :fees, "bed tax", stage.inn.bed_tax, walkers + outing.fleet.size)
+    tally(edit lines, :fees, "group fee", today.lodging.group_fee)
+    tally(edit lines, :fees, "bed tax", today.lodging.bed_tax, walkers + outing.fleet.size)
   }
 
   lines.filter(line => line.quantity != 0)
 }
 
-fn tally(edit lines: List<Line>, account: Account, what: Str, rate: Int, quantity: Int = 1) {
+fn tally(edit lines: List<Line>, resource: Resource, what: Str, rate: Int, quantity: Int = 1) {
   if edit lines.first_where(line => line.what == what and line.rate == rate) is some(listed) {
     listed.quantity += quantity
   } else {
-    lines.push(Line { account, what, rate, quantity })
+    lines.push(Line { resource, what, rate, quantity })
   }
 }
 
@@ -115,9 +115,9 @@ fn Sketch.itemized(self, guests: Int, separate: Int, shows_places: Bool) -> List
   outing = @outing(guests, separate)
   staff = "{counted(outing.guides, "guide")}, {counted(outing.fleet.size, "driver")}"
   var report: List<Text> = ["sketch: {counted(guests, "guest")}, {staff}"]
-  for day in 0..@stages.size {
-    night = if day < @nights() { " (night: inn {day})" } else { "" }
-    report.push("Day {day + 1}: stage {day}{night}")
+  for day in 0..@days.size {
+    night = if day < @nights() { " (night: lodging {day})" } else { "" }
+    report.push("Day {day + 1}: title {day}{night}")
     for line in @lines(outing, day) {
       amount = money(line.quantity * line.rate)
       report.push("{line.what} {line.quantity} x {money(line.rate)} {amount}")
@@ -129,9 +129,9 @@ fn Sketch.itemized(self, guests: Int, separate: Int, shows_places: Bool) -> List
     }
   }
 
-  costs = @costs(guests, separate)
-  report += Account.all.map(account => "{account.label} {money(costs[Int(account)])}")
-  report + ["Group cost {money(costs.sum())}"]
+  subtotals = costs(self, guests, separate)
+  report += Resource.all.map(resource => "{resource.label} {money(subtotals[Int(resource)])}")
+  report + ["Group cost {money(subtotals.sum())}"]
 }
 
 fn share(cents: Int, guests: Int) -> Text { money((2 * cents + guests) / (2 * guests)) }
@@ -143,12 +143,12 @@ fn Sketch.compared(self, smallest: Int, largest: Int, separate: Int) -> List<Tex
     "Guests Group cost Per guest Old quote New quote Old margin",
   ]
 
-  old_price = @price(@standard_size, 0)
+  old_price = old_quote(self)
   var losses = List<Text>(), jumps = List<Text>()
   for guests in smallest..=largest {
-    cost = @costs(guests, separate).sum()
+    cost = costs(self, guests, separate).sum()
     margin = old_price * guests - cost
-    prices = "{money(old_price)} {money(@price(guests, separate))}"
+    prices = "{money(old_price)} {money(new_quote(self, guests, separate))}"
     mark = if margin < 0 { " LOSS" } else { "" }
     report.push("{guests} {money(cost)} {share(cost, guests)} {prices} {money(margin)}{mark}")
     if margin < 0 { losses.push("{guests}") }
@@ -166,34 +166,34 @@ fn Sketch.compared(self, smallest: Int, largest: Int, separate: Int) -> List<Tex
 // Returns no lines unless one more guest raises the cost per traveler.
 fn Sketch.jump_after(self, guests: Int, separate: Int) -> List<Text> {
   next = guests + 1
-  before = @costs(guests, separate)
-  after = @costs(next, separate)
+  before = costs(self, guests, separate)
+  after = costs(self, next, separate)
   rises = List.filled_by(before.size, index => after[index] * guests - before[index] * next)
   if rises.sum() <= 0 { return [] }
 
-  ranked = Account.all.sorted_by(account => -rises[Int(account)])
+  ranked = Resource.all.sorted_by(resource => -rises[Int(resource)])
   var section: List<Text> = [
     "Jump from {guests} to {next} guests: {ranked[0].label}",
-    "new quote {money(@price(guests, separate))} -> {money(@price(next, separate))}",
+    "new quote {money(new_quote(self, guests, separate))} -> {money(new_quote(self, next, separate))}",
   ]
 
-  for account in ranked {
-    index = Int(account)
+  for resource in ranked {
+    index = Int(resource)
     if rises[index] <= 0 { break }
     shares = "{share(before[index], guests)} -> {share(after[index], next)}"
-    changes = @changes(account, @outing(guests, separate), @outing(next, separate))
+    changes = @changes(resource, @outing(guests, separate), @outing(next, separate))
     expect not changes.is_empty()
-    section.push("{account.label} per guest {shares} {changes.join(", ")}")
+    section.push("{resource.label} per guest {shares} {changes.join(", ")}")
   }
 
   section
 }
 
-fn Sketch.changes(self, account: Account, before: Outing, after: Outing) -> List<Text> {
+fn Sketch.changes(self, resource: Resource, before: Outing, after: Outing) -> List<Text> {
   var changes = List<Text>()
   for outing in [after, before] {
-    for day in 0..@stages.size {
-      for line in @lines(outing, day).filter(listed => listed.account == account) {
+    for day in 0..@days.size {
+      for line in @lines(outing, day).filter(listed => listed.resource == resource) {
         had = number_of(line.what, @lines(before, day))
         has = number_of(line.what, @lines(after, day))
         if had != has { changes.push_unique("{line.what} {had} -> {has}") }
@@ -209,7 +209,7 @@ fn number_of(what: Str, lines: [Line]) -> Int {
 }
 
 fn expect_report(sketch: Sketch, command: Str, expected: [Text]) {
-  outcome = run_on(sketch.file(), command)
+  outcome = run_on(file_of(sketch), command)
   expect outcome.exit_code == 0 and outcome.stderr == ""
 
   lines = outcome.stdout.lines().filter(line => not line.is_blank())
@@ -256,20 +256,16 @@ fn payers(guests: Int, free_from: Int?) -> Int {
   count
 }
 
-fn Sketch.marked_up(self, cents: Int, travelers: Int) -> Int {
-  (cents * (100 + Int(@markup_percent))).ceil_div(travelers * 10_000) * 100
-}
-
 fn Sketch.supplement(self) -> Int {
-  extra = @stages[..@nights()].sum(stage => 2 * stage.inn.single - stage.inn.twin)
-  @marked_up(max(extra, 0), 2)
+  extra = @days[..@nights()].sum(day => 2 * day.lodging.single - day.lodging.twin)
+  marked_up(self, max(extra, 0), 2)
 }
 
 // Counts up a whole amount at a time, until every party from `first` up pays enough.
 fn Sketch.band_price(self, bookings: [Booking], first: Int, free_from: Int?) -> Int {
   var price = 0
   for booking in bookings.filter(listed => listed.guests >= first) {
-    needed = @marked_up(booking.cost, 1) - booking.separate * @supplement()
+    needed = marked_up(self, booking.cost, 1) - booking.separate * @supplement()
     places = payers(booking.guests, free_from)
     while price * places < needed { price += 100 }
   }
@@ -319,7 +315,7 @@ fn Sketch.sheet(
   var bookings = List<Booking>(), prices = Map<Int, Int>()
   for guests in smallest..=largest {
     for separate in 0..=guests {
-      bookings.push(Booking { guests, separate, cost: @costs(guests, separate).sum() })
+      bookings.push(Booking { guests, separate, cost: costs(self, guests, separate).sum() })
     }
   }
 

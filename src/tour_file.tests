@@ -1,4 +1,6 @@
 import server/scenarios
+import ./model/sketch { Sketch }
+import ./model/sketch_file { file_listing }
 import ./running { refused, run_on }
 import ./samples { druk_path, druk_path_json, refusal, refusal_after }
 import ./tour_json
@@ -41,6 +43,19 @@ test "a tour that lists vehicles has to have a drive" with scenarios {
 test "a tour that lists pack animals has to have a trek" with scenarios {
   tour = druk_path_json.replace(`, "trek": true`, "")
   expect_every_command_refuses(tour, "the tour has pack_animals, but no day has a trek")
+}
+
+test "a file lists vehicles just if it has a drive, and animals just if it has a trek" (
+  sketch: Sketch,
+  lists_vehicles: Bool,
+  lists_animals: Bool,
+) {
+  file = file_listing(sketch, lists_vehicles, lists_animals)
+  if lists_vehicles == sketch.has_drive() and lists_animals == sketch.has_trek() {
+    expect parse(file).days.size == sketch.days.size
+  } else {
+    expect parse(file) fails InvalidTour { .. }
+  }
 }
 
 test "a night has to match its lodging exactly" {
