@@ -1,3 +1,7 @@
+import ./model/sketch { Few }
+import ./model/splits { cheapest_split }
+import ./money { Money }
+
 fn spans(bands: [Band]) -> Text {
   bands.map(band => "{band.first}-{band.last} at {band.price.to_int(:down)}").join(", ")
 }
@@ -56,4 +60,20 @@ test "a band loses one place for each of its sizes with a free leader" {
   expect band.cents_taken(6) == 1400
   expect band.cents_taken(5) == 1300
   expect band.cents_taken(each(2, 4)) == 1200
+}
+
+// Real prices seldom tie, so these are a few cents each.
+test "ties between bands are settled as in the model" (
+  drawn: [Few; 7],
+  smallest: Few,
+  limit: Few,
+  offered: Few,
+) {
+  free_from: Int? = each(none, smallest + offered)
+  cents = drawn.sorted().reversed()
+  largest = smallest + cents.size - 1
+  prices = Map.of_pairs(List.filled_by(cents.size, index => (smallest + index, Int(cents[index]))))
+  starting = StartingPrices { smallest, prices: cents.map(price => Money.units(price)), free_from }
+  expect starting.cheapest_bands(limit).map(band => band.first)
+    == cheapest_split(smallest, largest, limit, prices, free_from)
 }

@@ -1,6 +1,9 @@
 // What `compare` prints, through the real main.
 import server/scenarios
-import ./running { printed, run_on }
+import ./model/compare { compared }
+import ./model/sketch { Few, Guests, Sketch }
+import ./model/sketch_file { file_of }
+import ./running { printed, run_on, words_printed }
 import ./samples { weekend_json }
 
 test "compare finds the sizes that were quoted at a loss, and the jumps" with scenarios {
@@ -30,4 +33,16 @@ test "separate rooms can turn the standard group into a loss" with scenarios {
     run_on(weekend_json, "compare tour --to 6 --separate 5").stdout.lines().map(line => Text(line))
   expect lines[0] == "Paro weekend, with separate rooms for up to 5 guests"
   expect lines.has("Sizes quoted at a loss: 1, 2, 3, 4, 5, 6")
+}
+
+test "compare prints the model's quotes, losses, jumps and changes" (
+  sketch: Sketch,
+  smallest: Few,
+  sizes: Guests,
+  asked: Few?,
+) with scenarios {
+  separate = asked else 0
+  largest = smallest + sizes - 1
+  command = "compare tour --from {smallest} --to {largest} --separate {separate}"
+  expect words_printed(file_of(sketch), command) == compared(sketch, smallest, largest, separate)
 }

@@ -1,6 +1,9 @@
 // What `itemize` prints, through the real main.
 import server/scenarios
-import ./running { printed, run_on }
+import ./model/itemize { itemized }
+import ./model/sketch { Few, Guests, Sketch }
+import ./model/sketch_file { file_of }
+import ./running { printed, run_on, words_printed }
 import ./samples { weekend_json }
 
 test "itemize lists each day's costs, and with --places, the seats and beds" with scenarios {
@@ -84,4 +87,16 @@ test "itemize leaves out animals that aren't hired, but not a room that's free" 
     Group cost    131,255.00
     """
   expect run_on(village_walk, "itemize tour --guests 1000") == printed(expected)
+}
+
+test "itemize prints the model's items, seats and beds for each day" (
+  sketch: Sketch,
+  guests: Guests,
+  asked: Few?,
+  shows_places: Bool,
+) with scenarios {
+  separate = min(asked else 0, guests)
+  places = if shows_places { "--places" } else { "" }
+  command = "itemize tour --guests {guests} --separate {separate} {places}"
+  expect words_printed(file_of(sketch), command) == itemized(sketch, guests, separate, shows_places)
 }

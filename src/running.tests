@@ -14,6 +14,16 @@ pub fn run_on(file: [u8], command: Str) -> CommandResult {
   outcome else panic("the scene was run")
 }
 
+// Runs a command that has to succeed, and returns its lines without their layout: blank ones are
+// dropped, and words are one space apart. That's how the model writes a report.
+pub fn words_printed(file: [u8], command: Str) -> List<Text> {
+  outcome = run_on(file, command)
+  expect outcome.exit_code == 0 and outcome.stderr == ""
+
+  lines = outcome.stdout.lines().filter(line => not line.is_blank())
+  lines.map(line => line.words().list().join(" "))
+}
+
 // A report, with its last newline added.
 pub fn printed(report: Str) -> CommandResult { CommandResult { stdout: "{report}\n" } }
 

@@ -1,6 +1,9 @@
 // What `sheet` prints, through the real main.
 import server/scenarios
-import ./running { printed, run_on }
+import ./model/sheet as sheet_model { price_sheet }
+import ./model/sketch { Few, Sketch }
+import ./model/sketch_file { file_of }
+import ./running { printed, run_on, words_printed }
 import ./samples { druk_path_json }
 
 const haa_weekend = `
@@ -205,4 +208,50 @@ test "a free place below --from goes to every party" with scenarios {
     The leader travels free in a party of 2 or more.
     """
   expect run_on(day_trip, "sheet tour --from 3 --to 5 --free-from 2") == printed(sheet)
+}
+
+test "sheet prints the bands that the model finds by trying every split" (
+  sketch: Sketch,
+  smallest: Few,
+  sizes: Few,
+  limit: Few,
+) with scenarios {
+  largest = smallest + sizes - 1
+  command = "sheet tour --from {smallest} --to {largest} --bands {limit}"
+  expect words_printed(file_of(sketch), command)
+    == price_sheet(sketch, smallest, largest, :limit(limit), none)
+}
+
+test "sheet prints the model's prices and margins for given breaks" (
+  sketch: Sketch,
+  smallest: Few,
+  gaps: [Few; 3],
+) with scenarios {
+  largest = smallest + 9
+  var breaks = List<Int>()
+  for gap in gaps.sorted() { breaks.push_unique(smallest + gap) }
+  list = breaks.map(size => "{size}").join(",")
+  command = "sheet tour --from {smallest} --to {largest} --breaks {list}"
+  expect words_printed(file_of(sketch), command)
+    == price_sheet(sketch, smallest, largest, :breaks(breaks), none)
+}
+
+test "sheet prints the model's bands, prices and margins with a free leader" (
+  sketch: Sketch,
+  smallest: Few,
+  sizes: Few,
+  limit: Few,
+  offered: Few,
+) with scenarios {
+  // The free place may start before the sheet does, or at any size on it but 1.
+  largest = max(smallest + sizes - 1, 2)
+  free_from = max(largest + 1 - offered, 2)
+  command = "sheet tour --from {smallest} --to {largest} --free-from {free_from}"
+  if smallest < largest and each(false, true) {
+    given = price_sheet(sketch, smallest, largest, :breaks([largest]), free_from)
+    expect words_printed(file_of(sketch), "{command} --breaks {largest}") == given
+  } else {
+    chosen = price_sheet(sketch, smallest, largest, :limit(limit), free_from)
+    expect words_printed(file_of(sketch), "{command} --bands {limit}") == chosen
+  }
 }

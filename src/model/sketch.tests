@@ -2,11 +2,15 @@
 // say that the program gives. It counts in cents and calls none of the program's code. The tests
 // that compare the two are beside the modules that they check, and have "model" in their titles.
 //
+// sketch_file.tests writes a sketch as a tour file, and costing.tests costs it. itemize.tests,
+// compare.tests and sheet.tests each give one command's report, and the other files help them.
+//
 // A Sketch is a small tour that a test can generate. Its parts have the names that they have in a
 // tour file, with ranges that keep the model quick. Each day has a lodging of its own.
 
 pub type Cents = Int where 0 <= it <= 30_000
 pub type Few = Int where 1 <= it <= 9
+pub type Guests = Int where 1 <= it <= 20
 pub type Kg = Int where 0 <= it <= 40
 
 // `passengers` is the number of seats, less the driver's.
