@@ -39,6 +39,11 @@ test "the sizes can't be backward" with scenarios {
     == wrong_option("--from is above --to")
 }
 
+test "a flag can't be given twice in a row" with scenarios {
+  expect run_on(druk_path_json, "itemize tour --guests 4 --places --places")
+    == wrong_option("--places was given twice")
+}
+
 test "a second --breaks doesn't replace the first" with scenarios {
   expect run_on(weekend_json, "sheet tour --breaks 4 --breaks 7")
     == wrong_option("--breaks was given twice")

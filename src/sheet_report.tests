@@ -210,6 +210,21 @@ test "a free place below --from goes to every party" with scenarios {
   expect run_on(day_trip, "sheet tour --from 3 --to 5 --free-from 2") == printed(sheet)
 }
 
+test "bands are chosen with a free place that starts below --from" with scenarios {
+  sheet = """
+    Druk Path trek
+
+    Guests     Price  Lowest margin
+      8-10  1,410.00         834.00  8 guests, 1 separate
+     11-12  1,308.00         974.00  11 guests, 0 separate
+
+    Single supplement: 130.00
+    The leader travels free in a party of 6 or more.
+    """
+  expect run_on(druk_path_json, "sheet tour --from 8 --to 12 --bands 2 --free-from 6")
+    == printed(sheet)
+}
+
 test "sheet prints the bands that the model finds by trying every split" (
   sketch: Sketch,
   smallest: Few,

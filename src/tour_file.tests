@@ -58,6 +58,77 @@ test "a file lists vehicles just if it has a drive, and animals just if it has a
   }
 }
 
+test "a bad night is reported before vehicles with no drive" with scenarios {
+  tour = druk_path_json
+    .replace(`, "drive": true`, "")
+    .replace(`Tsho", "trek": true, "night": "camp"`, `Tsho", "trek": true, "night": "hut"`)
+  expect_every_command_refuses(tour, `day 3: no lodging is named "hut"`)
+}
+
+test "of several faults, names come first, then each day's, and then vehicles and animals" {
+  van = tour_json.Vehicle { name: "van", seats: 8, per_drive: 1, driver_per_day: 1 }
+  fee = tour_json.Fee { name: "levy", amount: 1, per: "guest" }
+  inn = tour_json.Lodging {
+    name: "inn",
+    twin: 1,
+    single: 1,
+    staff_room: 1,
+    staff_beds: 1,
+    fees: [],
+  }
+
+  var tour = tour_json.Tour {
+    vehicles: [van, van, tour_json.Vehicle { ..van, name: "driver" }],
+    nightly_fees: [fee, fee],
+    lodgings: [inn, inn],
+    days: [],
+  }
+
+  // Each step mends the fault that was just reported.
+  expect refusal(tour.file()) == "the tour has no days"
+  tour.days = [
+    tour_json.Day {},
+    tour_json.Day { night: "hut" },
+    tour_json.Day { trek: true, night: "tent" },
+    tour_json.Day { trek: true },
+  ]
+  expect refusal(tour.file()).starts_with(`a vehicle can't be named "driver"`)
+  tour.vehicles = [van, van]
+  expect refusal(tour.file()) == `two vehicles are named "van"`
+  tour.vehicles = [van]
+  expect refusal(tour.file()) == `two lodgings are named "inn"`
+  tour.lodgings = [inn]
+  expect refusal(tour.file()) == `two fees at inn are named "levy"`
+  tour.nightly_fees = [fee]
+  expect refusal(tour.file()) == "day 1 needs a night, since it isn't the last day"
+  tour.days[0].night = "inn"
+  expect refusal(tour.file()) == `day 2: no lodging is named "hut"`
+  tour.days[1].night = "inn"
+  expect refusal(tour.file()) == "day 3 has a trek, but the tour has no pack_animals"
+  tour.days[2].trek = false
+  expect refusal(tour.file()) == `day 3: no lodging is named "tent"`
+  tour.days[2].night = "inn"
+  expect refusal(tour.file()) == "day 4 has a trek, but the tour has no pack_animals"
+}
+
+test "a fault in the vehicles comes after missing animals, and before unused ones" {
+  van = tour_json.Vehicle { name: "van", seats: 8, per_drive: 1, driver_per_day: 1 }
+  yaks = tour_json.PackAnimals { per_day: 1, carries_kg: 1, kg_per_person: 1, camp_kg: 1 }
+  drive = each(false, true)
+  var tour = tour_json.Tour { days: [tour_json.Day { drive, trek: true }] }
+  if not drive { tour.vehicles = [van] }
+  expect refusal(tour.file()) == "day 1 has a trek, but the tour has no pack_animals"
+
+  tour.days[0].trek = false
+  tour.pack_animals = yaks
+  expect refusal(tour.file())
+    == if drive {
+      "the tour has a drive, but no vehicles"
+    } else {
+      "the tour has vehicles, but no day has a drive"
+    }
+}
+
 test "a night has to match its lodging exactly" {
   night = each("Camp", "ca mp", "camp\u{200b}")
   expect refusal_after(`"night": "camp"`, "\"night\": \"{night}\"")
