@@ -50,7 +50,7 @@ pub fn has_every_night(days: [Day]) -> Bool {
   every index in 0..days.size - 1 { days[index].lodging is not none }
 }
 
-pub fn has_transport(days: [Day], vehicles: [Vehicle]) -> Bool {
+fn has_transport(days: [Day], vehicles: [Vehicle]) -> Bool {
   not vehicles.is_empty() or days.all(day => not day.has_drive)
 }
 

@@ -2,7 +2,7 @@
 import json { Json }
 import ./names { first_repeat, is_reserved, reserved_for_drivers }
 import ./old_pricing { Terms }
-import ./tour { Day, Fee, Guides, Lodging, Name, PackAnimals, Tour, Vehicle, has_transport }
+import ./tour { Day, Fee, Guides, Lodging, Name, PackAnimals, Tour, Vehicle }
 
 data TourFile is Json {
   name: Name,
@@ -35,64 +35,92 @@ fn TourFile.tour(self) -> Tour {
     @pack_animals is none or result.days.any(day => day.pack_animals == @pack_animals)
   }
 
+  @check()
+  Tour {
+    name: @name,
+    old_pricing: @old_pricing,
+    guides: @guides,
+    vehicles: @vehicles,
+    days: @days.map(entry => @day(entry)),
+  }
+}
+
+fn TourFile.day(self, entry: DayEntry) -> Day {
+  Day {
+    title: entry.title,
+    has_drive: entry.drive,
+    pack_animals: if entry.trek { @pack_animals } else { none },
+    lodging: if entry.night is some(name) { @lodging_named(name) } else { none },
+  }
+}
+
+// Returns the lodging, with the whole tour's nightly fees added to its own.
+fn TourFile.lodging_named(self, name: Name) -> Lodging? {
+  lodging = try @lodgings.first_where(listed => listed.name == name)
+  Lodging { ..lodging, fees: @fees_at(lodging) }
+}
+
+fn TourFile.fees_at(self, lodging: Lodging) -> List<Fee> { @nightly_fees + lodging.fees }
+
+// Only the first fault is reported, so the order here decides what a file with several is told.
+fn TourFile.check(self) {
   if @days.is_empty() { fail InvalidTour { reason: "the tour has no days" } }
+  @check_names()
+
+  vehicles = supply(not @vehicles.is_empty(), @days.find_where(entry => entry.drive))
+  animals = supply(@pack_animals is not none, @days.find_where(entry => entry.trek))
+
+  // A trek with no animals is its day's fault, and comes before that night's or a later one's.
+  earlier_days = if animals is :missing(day) { day } else { @days.size }
+  for day in 0..earlier_days { @check_night(day) }
+  if supply_fault(vehicles, animals) is some(reason) { fail InvalidTour { reason } }
+}
+
+fn TourFile.check_names(self) {
   if @vehicles.any(vehicle => is_reserved(vehicle.name)) {
     reason = "a vehicle can't be named \"{reserved_for_drivers}\", as the drivers' wages are"
     fail InvalidTour { reason }
   }
 
-  check_names("vehicles", @vehicles.map(vehicle => vehicle.name))
-  check_names("lodgings", @lodgings.map(lodging => lodging.name))
+  refuse_repeats("vehicles", @vehicles.map(vehicle => vehicle.name))
+  refuse_repeats("lodgings", @lodgings.map(lodging => lodging.name))
   for lodging in @lodgings {
-    check_names("fees at {lodging.name}", @fees_at(lodging).map(fee => fee.name))
+    refuse_repeats("fees at {lodging.name}", @fees_at(lodging).map(fee => fee.name))
   }
-
-  var days = List<Day>()
-  for index, entry in @days { days.push(@day(index + 1, entry)) }
-  if not has_transport(days, @vehicles) {
-    fail InvalidTour { reason: "the tour has a drive, but no vehicles" }
-  }
-
-  if not @vehicles.is_empty() and not days.any(day => day.has_drive) {
-    fail InvalidTour { reason: "the tour has vehicles, but no day has a drive" }
-  }
-
-  if @pack_animals is not none and not @days.any(entry => entry.trek) {
-    fail InvalidTour { reason: "the tour has pack_animals, but no day has a trek" }
-  }
-
-  Tour { name: @name, old_pricing: @old_pricing, guides: @guides, vehicles: @vehicles, days }
 }
 
-fn check_names(what: Str, names: [Name]) {
+fn refuse_repeats(what: Str, names: [Name]) {
   if first_repeat(names) is some(name) {
     fail InvalidTour { reason: "two {what} are named \"{name}\"" }
   }
 }
 
-fn TourFile.fees_at(self, lodging: Lodging) -> List<Fee> { @nightly_fees + lodging.fees }
-
-fn TourFile.day(self, number: Int, entry: DayEntry) -> Day {
-  if entry.trek and @pack_animals is none {
-    fail InvalidTour { reason: "day {number} has a trek, but the tour has no pack_animals" }
+// Days are counted from 0, and shown from 1.
+fn TourFile.check_night(self, day: Int) {
+  name = @days[day].night else {
+    if day == @days.size - 1 { return }
+    fail InvalidTour { reason: "day {day + 1} needs a night, since it isn't the last day" }
   }
 
-  Day {
-    title: entry.title,
-    has_drive: entry.drive,
-    pack_animals: if entry.trek { @pack_animals } else { none },
-    lodging: @lodging(number, entry),
+  if @lodging_named(name) is none {
+    fail InvalidTour { reason: "day {day + 1}: no lodging is named \"{name}\"" }
   }
 }
 
-// Returns the night's lodging, with the whole tour's nightly fees added to its own.
-fn TourFile.lodging(self, number: Int, entry: DayEntry) -> Lodging? {
-  name = entry.night else {
-    if number == @days.size { return none }
-    fail InvalidTour { reason: "day {number} needs a night, since it isn't the last day" }
-  }
+// Vehicles go with drives, and pack animals with treks. Each has to be listed if some day needs it,
+// and only then.
+type Supply = as_needed | missing(first_day: Int) | unused
 
-  lodging = @lodgings.first_where(listed => listed.name == name)
-    else fail InvalidTour { reason: "day {number}: no lodging is named \"{name}\"" }
-  Lodging { ..lodging, fees: @fees_at(lodging) }
+table supply(is_listed: Bool, first_needed_on: Int?) -> Supply {
+  false | some(day) => :missing(day)
+  true  | none      => :unused
+  _     | _         => :as_needed
+}
+
+table supply_fault(vehicles: Supply, animals: Supply) -> Text? {
+  _           | :missing(day) => "day {day + 1} has a trek, but the tour has no pack_animals"
+  :missing(_) | _             => "the tour has a drive, but no vehicles"
+  :unused     | _             => "the tour has vehicles, but no day has a drive"
+  _           | :unused       => "the tour has pack_animals, but no day has a trek"
+  :as_needed  | :as_needed    => none
 }
