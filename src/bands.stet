@@ -9,8 +9,9 @@ pub data Band { first: Count, last: Count, price: Price }
 
 pub spec fn Band.holds(self, size: Int) -> Bool { @first <= size <= @last }
 
-// For each size from `smallest` up, the price of a band that starts there.
-pub data StartingPrices { smallest: Count, prices: List<Price>, free_from: FreeFrom? = none }
+// For each size from `smallest` up, the price of a band that starts there. `free_from` is here
+// because a free leader brings in nothing, which can change which bands take the least money.
+pub data StartingPrices { smallest: Count, prices: List<Price>, free_from: FreeFrom? }
   where not prices.is_empty()
 
 fn StartingPrices.largest(self) -> Count { @smallest + (@prices.size - 1) }
@@ -155,18 +156,21 @@ fn StartingPrices.best_split(self, first: Count, rests: [Split], allowed: Int) -
   Split { cents: best_score.0, bands: [@band(first, best_last)] + rest.bands }
 }
 
+// What one party of each of the band's sizes pays, with no separate rooms.
 fn Band.cents_taken(self, free_from: FreeFrom?) -> i128 {
   require @first <= @last
   claim result == @price.units * places_sold(@first, @last, free_from)
 
   proof sum_of_sizes(@first, @last + 1)
   proof one_leader_for_each_size(@first, @last, free_from)
-  guests = (i128(@first) + @last) * (@last - @first + 1) / 2
-  leaders = if free_from is some(size) and size <= @last {
-    @last - max(size, @first) + 1
-  } else {
-    0
-  }
+  (@guests_in_all() - @free_leaders(free_from)) * @price.units
+}
 
-  (guests - leaders) * @price.units
+// Adds up the band's sizes with no loop, as their number times their average.
+fn Band.guests_in_all(self) -> i128 { (i128(@first) + @last) * (@last - @first + 1) / 2 }
+
+// There's one for each of the band's sizes from `free_from` up.
+fn Band.free_leaders(self, free_from: FreeFrom?) -> Int {
+  size = free_from else return 0
+  if size <= @last { @last - max(size, @first) + 1 } else { 0 }
 }

@@ -6,8 +6,13 @@ fn spans(bands: [Band]) -> Text {
   bands.map(band => "{band.first}-{band.last} at {band.price.to_int(:down)}").join(", ")
 }
 
+// These have no free place.
+fn from_size(smallest: Count, prices: [Price]) -> StartingPrices {
+  StartingPrices { smallest, prices, free_from: none }
+}
+
 test "a band starts at each break, even where the price stays the same" {
-  starting = StartingPrices { smallest: 2, prices: [9, 7, 7, 7, 4] }
+  starting = from_size(2, [9, 7, 7, 7, 4])
   expect spans(starting.bands_at([])) == "2-6 at 9"
   expect spans(starting.bands_at([3, 5, 6])) == "2-2 at 9, 3-4 at 7, 5-5 at 7, 6-6 at 4"
 }
@@ -18,36 +23,34 @@ test "breaks rise from above the smallest size, up to the largest" {
 }
 
 test "the bands take the least money from one party of each size" {
-  starting = StartingPrices { smallest: 1, prices: [10, 6, 5, 2] }
+  starting = from_size(1, [10, 6, 5, 2])
   expect spans(starting.cheapest_bands(1)) == "1-4 at 10"
   expect spans(starting.cheapest_bands(2)) == "1-1 at 10, 2-4 at 6"
   expect spans(starting.cheapest_bands(3)) == "1-1 at 10, 2-3 at 6, 4-4 at 2"
 }
 
 test "a band that saves nothing is left out, however many are allowed" {
-  starting = StartingPrices { smallest: 2, prices: [9, 7, 7, 7, 4] }
+  starting = from_size(2, [9, 7, 7, 7, 4])
   expect spans(starting.cheapest_bands(each(3, 4, 5, Int.max_value())))
     == "2-2 at 9, 3-5 at 7, 6-6 at 4"
 }
 
 test "of equal sheets, the one whose bands end soonest is chosen" {
   // A break at 2 saves 3 x 5, and one at 3 saves 5 x 3.
-  expect spans(StartingPrices { smallest: 1, prices: [10, 7, 5] }.cheapest_bands(2))
-    == "1-1 at 10, 2-3 at 7"
+  expect spans(from_size(1, [10, 7, 5]).cheapest_bands(2)) == "1-1 at 10, 2-3 at 7"
 
   // The first bands are the same. Then a break at 3 saves 4 x 7, and one at 4 saves 7 x 4.
-  expect spans(StartingPrices { smallest: 1, prices: [99, 10, 6, 3] }.cheapest_bands(3))
-    == "1-1 at 99, 2-2 at 10, 3-4 at 6"
+  expect spans(from_size(1, [99, 10, 6, 3]).cheapest_bands(3)) == "1-1 at 99, 2-2 at 10, 3-4 at 6"
 }
 
 test "bands whose takings don't fit in a price just lose" {
-  starting = StartingPrices { smallest: 1, prices: [90_000_000_000_000_000, 1, 1] }
+  starting = from_size(1, [90_000_000_000_000_000, 1, 1])
   expect starting.cheapest_bands(2).map(band => band.last) == [1, 3]
 }
 
 test "a free place brings in nothing, so it can change which bands take the least" {
   // A break at 2 saves 5 x 5, and one at 3 saves 9 x 3. A free place makes those 5 x 4 and 9 x 2.
-  var starting = StartingPrices { smallest: 1, prices: [20, 15, 11] }
+  var starting = from_size(1, [20, 15, 11])
   expect spans(starting.cheapest_bands(2)) == "1-2 at 20, 3-3 at 11"
 
   starting.free_from = 3

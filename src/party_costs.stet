@@ -2,7 +2,7 @@
 // about the Python, so every party is costed and marked up, and none is inferred from another.
 import ./bill { Bill }
 import ./free_place { FreeFrom, paying_guests, places_paid }
-import ./money { Money, Overflow, Price, times }
+import ./money { Money, Overflow, Price, rounded_up_to_whole }
 import ./old_pricing { OldPricing }
 import ./people { Party }
 import ./plan { Plan }
@@ -77,62 +77,45 @@ pub fn cost_every_party(tour: Tour, smallest: Count, largest: Count) -> List<Par
   costs
 }
 
-pub spec fn cents_paid(party: Party, price: Price, supplement: Price, free_from: FreeFrom?) -> Int {
-  price.units * places_paid(party.guests, free_from) + supplement.units * party.separate
+// All that a sheet's prices are worked out from: what its parties cost, what a separate room brings
+// in, and which leaders bring in nothing for their place.
+pub data PriceBasis { costs: List<PartyCost>, supplement: Price, free_from: FreeFrom? }
+
+pub spec fn PriceBasis.cents_paid(self, party: Party, price: Price) -> Int {
+  price.units * places_paid(party.guests, @free_from) + @supplement.units * party.separate
 }
 
 // It's a whole amount, at which each party of `first` guests or more pays its marked-up cost.
-pub spec fn is_enough(
-  price: Price,
-  costs: [PartyCost],
-  first: Int,
-  supplement: Price,
-  free_from: FreeFrom?,
-) -> Bool {
-  price.units % 100 == 0 and every cost in costs {
-    if cost.party.guests >= first {
-      cents_paid(cost.party, price, supplement, free_from) >= cost.marked_up.units
-    }
+pub spec fn PriceBasis.is_enough(self, price: Price, first: Int) -> Bool {
+  price.units % 100 == 0 and every cost in @costs {
+    if cost.party.guests >= first { @cents_paid(cost.party, price) >= cost.marked_up.units }
   }
 }
 
-pub spec fn is_lowest(
-  price: Price,
-  costs: [PartyCost],
-  first: Int,
-  supplement: Price,
-  free_from: FreeFrom?,
-) -> Bool {
-  is_enough(price, costs, first, supplement, free_from) and every other: Price {
-    if is_enough(other, costs, first, supplement, free_from) { price <= other }
+pub spec fn PriceBasis.is_lowest(self, price: Price, first: Int) -> Bool {
+  @is_enough(price, first) and every other: Price {
+    if @is_enough(other, first) { price <= other }
   }
 }
 
 // The price of a band that starts at `first`.
-pub fn lowest_price(
-  costs: [PartyCost],
-  first: Int,
-  supplement: Price,
-  free_from: FreeFrom? = none,
-) -> Price {
-  claim if succeeds { is_lowest(result, costs, first, supplement, free_from) }
+pub fn PriceBasis.lowest_price(self, first: Int) -> Price {
+  claim if succeeds { @is_lowest(result, first) }
 
   var cents = 0
-  for index, cost in costs {
+  for index, cost in @costs {
     invariant every other: Price {
-      (other.units >= cents) == every seen in costs[..index] {
-        if seen.party.guests >= first {
-          cents_paid(seen.party, other, supplement, free_from) >= seen.marked_up.units
-        }
+      (other.units >= cents) == every seen in @costs[..index] {
+        if seen.party.guests >= first { @cents_paid(seen.party, other) >= seen.marked_up.units }
       }
     }
 
     party = cost.party
-    left_to_pay = cost.marked_up.units - i128(supplement.units) * party.separate
+    left_to_pay = cost.marked_up.units - i128(@supplement.units) * party.separate
     if party.guests >= first and left_to_pay > 0 {
-      cents = max(cents, Int(left_to_pay).ceil_div(paying_guests(party.guests, free_from)))
+      cents = max(cents, Int(left_to_pay).ceil_div(paying_guests(party.guests, @free_from)))
     }
   }
 
-  times(1, cents.ceil_div(100))
+  rounded_up_to_whole(cents)
 }

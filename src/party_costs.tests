@@ -4,6 +4,10 @@ fn costing(guests: Count, separate: Size, marked_up: Price) -> PartyCost {
   PartyCost { party: Party { guests, separate }, group_cost: 0, marked_up }
 }
 
+fn basis(costs: [PartyCost], supplement: Price = 0, free_from: FreeFrom? = none) -> PriceBasis {
+  PriceBasis { costs, supplement, free_from }
+}
+
 test "each size is costed with every number of separate rooms" {
   costs = cost_every_party(druk_path(), 2, 3)
   expect costs.map(cost => (cost.party.guests, cost.party.separate))
@@ -24,33 +28,33 @@ test "a markup may break even, but not fall a cent short" {
 }
 
 test "a price is rounded up to a whole amount" {
-  expect lowest_price([costing(3, 0, 300)], 3, 0) == 100
-  expect lowest_price([costing(3, 0, 300.01)], 3, 0) == 101
-  expect lowest_price([costing(3, 0, 0)], 3, 0) == 0
+  expect basis([costing(3, 0, 300)]).lowest_price(3) == 100
+  expect basis([costing(3, 0, 300.01)]).lowest_price(3) == 101
+  expect basis([costing(3, 0, 0)]).lowest_price(3) == 0
 }
 
 test "only those who asked for a room bring in the supplement" {
   costs = [costing(2, 0, 200), costing(2, 1, 260), costing(2, 2, 260)]
-  expect lowest_price(costs, 2, 30) == 115
-  expect lowest_price(costs, 2, 500) == 100
+  expect basis(costs, supplement: 30).lowest_price(2) == 115
+  expect basis(costs, supplement: 500).lowest_price(2) == 100
 }
 
 test "a price covers larger parties, and not smaller ones" {
   costs = [costing(1, 0, 500), costing(2, 0, 200), costing(3, 0, 330)]
-  expect lowest_price(costs, 2, 0) == 110
+  expect basis(costs).lowest_price(2) == 110
 }
 
 test "a price that doesn't fit is a failure" {
-  expect lowest_price([costing(1, 0, Money.units(Int.max_value()))], 1, 0) fails Overflow {}
+  expect basis([costing(1, 0, Money.units(Int.max_value()))]).lowest_price(1) fails Overflow {}
 }
 
 test "those who pay cover a free leader's place, even in a band of smaller parties" {
   costs = [costing(3, 0, 300), costing(4, 0, 360)]
-  expect lowest_price(costs, 3, 0) == 100
-  expect lowest_price(costs, each(3, 4), 0, free_from: 4) == 120
-  expect lowest_price(costs, 3, 0, free_from: 3) == 150
+  expect basis(costs).lowest_price(3) == 100
+  expect basis(costs, free_from: 4).lowest_price(each(3, 4)) == 120
+  expect basis(costs, free_from: 3).lowest_price(3) == 150
 }
 
 test "a free leader with a separate room brings in the supplement" {
-  expect lowest_price([costing(2, 2, 260)], 2, 30, free_from: 2) == 200
+  expect basis([costing(2, 2, 260)], supplement: 30, free_from: 2).lowest_price(2) == 200
 }

@@ -4,9 +4,7 @@ import ./bill { Bill }
 import ./free_place { FreeFrom, paying_guests }
 import ./money { Money, Price, plus, times }
 import ./old_pricing { OldPricing }
-import ./party_costs {
-  PartyCost, cents_paid, cost_every_party, has_every_party, is_enough, is_lowest, lowest_price,
-}
+import ./party_costs { PartyCost, PriceBasis, cost_every_party, has_every_party }
 import ./people { Party }
 import ./plan { Plan }
 import ./supplement { single_supplement }
@@ -17,40 +15,33 @@ pub type Banding = at_most(Count) | starting_at(List<Int>)
 // What a party pays, less its group cost.
 pub data Margin { party: Party, amount: Money }
 
-pub type Sheet {
-  pub readonly bands: List<Band>,
-  pub readonly supplement: Price,
-  pub readonly free_from: FreeFrom?,
-  costs: List<PartyCost>,
-}
-  claim every band in @bands {
-    is_lowest(band.price, @costs, band.first, @supplement, @free_from)
-  }
+pub type Sheet { pub readonly bands: List<Band>, pub readonly basis: PriceBasis }
+  claim every band in @bands { @basis.is_lowest(band.price, band.first) }
 
 pub fn Sheet.new(
   tour: Tour,
   smallest: Count,
   largest: Count,
   banding: Banding,
-  free_from: FreeFrom? = none,
+  free_from: FreeFrom?,
 ) -> Sheet {
   require smallest <= largest
 
   // Every party is on the sheet, with Python's own markup of its own bill.
-  claim if succeeds { has_every_party(result.costs, smallest, largest) }
+  claim if succeeds { has_every_party(result.basis.costs, smallest, largest) }
   claim if succeeds {
-    every cost in result.costs { cost.is_billed_for(tour) }
+    every cost in result.basis.costs { cost.is_billed_for(tour) }
   }
 
   claim if succeeds {
     markup = tour.old_pricing.markup_percent
-    every cost in result.costs {
+    every cost in result.basis.costs {
       OldPricing.add_markup(cost.group_cost, 1, markup) returned cost.marked_up
     }
   }
 
-  claim if succeeds { single_supplement(tour) returned result.supplement }
-  claim if succeeds { result.free_from == free_from }
+  claim if succeeds { single_supplement(tour) returned result.basis.supplement }
+  claim if succeeds { result.basis.free_from == free_from }
 
   // No party is a loss, even with a free leader.
   claim if succeeds {
@@ -59,7 +50,7 @@ pub fn Sheet.new(
         if band.holds(party.guests) and party.separate <= party.guests {
           Plan.new(tour, party) returns plan
             and Bill.new(plan) returns bill
-            and cents_paid(party, band.price, result.supplement, free_from) >= bill.total.units
+            and result.basis.cents_paid(party, band.price) >= bill.total.units
         }
       }
     }
@@ -89,15 +80,13 @@ pub fn Sheet.new(
   }
 
   supplement = single_supplement(tour)
-  costs = cost_every_party(tour, smallest, largest)
+  basis = PriceBasis { costs: cost_every_party(tour, smallest, largest), supplement, free_from }
   var prices = List<Price>()
   for first in smallest..=largest {
     invariant prices.size == first - smallest
-    invariant every index, price in prices {
-      is_lowest(price, costs, smallest + index, supplement, free_from)
-    }
+    invariant every index, price in prices { basis.is_lowest(price, smallest + index) }
 
-    prices.push(lowest_price(costs, first, supplement, free_from))
+    prices.push(basis.lowest_price(first))
   }
 
   starting = StartingPrices { smallest, prices, free_from }
@@ -112,13 +101,11 @@ pub fn Sheet.new(
     each_size_is_in_one_band(bands, smallest, largest, size)
   }
 
-  Sheet { bands, supplement, free_from, costs }
+  Sheet { bands, basis }
 }
 
 spec fn Sheet.would_cover(self, bands: [Band]) -> Bool {
-  every band in bands {
-    is_enough(band.price, @costs, band.first, @supplement, @free_from)
-  }
+  every band in bands { @basis.is_enough(band.price, band.first) }
 }
 
 pub proof fn prices_never_rise(sheet: Sheet, band: Band, later: Band) {
@@ -126,23 +113,23 @@ pub proof fn prices_never_rise(sheet: Sheet, band: Band, later: Band) {
   claim later.price <= band.price
 
   // The earlier price covers the later band's parties too, and the later is the lowest that does.
-  prove is_enough(band.price, sheet.costs, later.first, sheet.supplement, sheet.free_from)
+  prove sheet.basis.is_enough(band.price, later.first)
 }
 
 spec fn Sheet.margin_cents(self, band: Band, cost: PartyCost) -> Int {
-  cents_paid(cost.party, band.price, @supplement, @free_from) - cost.group_cost.units
+  @basis.cents_paid(cost.party, band.price) - cost.group_cost.units
 }
 
 // A tie goes to the smaller party, and then to fewer separate rooms.
 pub fn Sheet.lowest_margin(self, band: Band) -> Margin {
   claim if succeeds {
-    band.holds(result.party.guests) and any cost in @costs {
+    band.holds(result.party.guests) and any cost in @basis.costs {
       cost.party == result.party and result.amount.units == @margin_cents(band, cost)
     }
   }
 
   claim if succeeds {
-    every cost in @costs {
+    every cost in @basis.costs {
       if band.holds(cost.party.guests) {
         (result.amount.units, result.party.guests, result.party.separate)
           <= (@margin_cents(band, cost), cost.party.guests, cost.party.separate)
@@ -151,8 +138,8 @@ pub fn Sheet.lowest_margin(self, band: Band) -> Margin {
   }
 
   var margins = List<Margin>()
-  for index, cost in @costs {
-    invariant every seen in @costs[..index] {
+  for index, cost in @basis.costs {
+    invariant every seen in @basis.costs[..index] {
       if band.holds(seen.party.guests) {
         any margin in margins {
           margin.party == seen.party and margin.amount.units == @margin_cents(band, seen)
@@ -162,8 +149,8 @@ pub fn Sheet.lowest_margin(self, band: Band) -> Margin {
 
     party = cost.party
     if band.first <= party.guests <= band.last {
-      places = paying_guests(party.guests, @free_from)
-      paid = plus(times(band.price, places), times(@supplement, party.separate))
+      places = paying_guests(party.guests, @basis.free_from)
+      paid = plus(times(band.price, places), times(@basis.supplement, party.separate))
       margins.push(Margin { party, amount: paid - cost.group_cost })
     }
   }

@@ -17,8 +17,8 @@ pub fn write(tour_name: Str, sheet: Sheet) -> Text {
   }
 
   band_table = unicode.format_table(rows, [unicode.Align.right; 3])
-  var report = "{tour_name}\n\n{band_table}\nSingle supplement: {shown(sheet.supplement)}\n"
-  if sheet.free_from is some(size) {
+  var report = "{tour_name}\n\n{band_table}\nSingle supplement: {shown(sheet.basis.supplement)}\n"
+  if sheet.basis.free_from is some(size) {
     report.add("The leader travels free in a party of {size} or more.\n")
   }
 
