@@ -8,7 +8,7 @@ import ./rooms { Room, RoomKind, no_room_is_spare }
 import ./seats { Car }
 import ./tour { Day, Fee, Lodging, Tour, Vehicle }
 
-part bill_rules, lowest_bill, proofs/lowest_bill
+part bill_rules, lowest_bill, proofs/fixed_costs
 
 // Drivers' wages count under vehicles, and the staff's beds under rooms.
 pub table Resource | label: Str {

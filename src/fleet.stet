@@ -1,4 +1,11 @@
 // Chooses the mix of vehicles that seats a number of passengers and makes the whole bill lowest.
+//
+// Start here to see why no other mix would give a lower bill. The argument has three steps:
+// 1. Only a part of the bill depends on the fleet, and `cents_at_stake` below is that part.
+//    `hire_fleet` claims that no fleet with enough seats makes it lower. proofs/fleet.stet shows
+//    that the search misses none.
+// 2. The rest of the bill is the same for every fleet, as proofs/fixed_costs.stet shows.
+// 3. So no other plan has a lower bill. lowest_bill.stet claims that of the bill itself.
 import ./tour { Count, Day, Tour, Vehicle }
 
 part proofs/fleet
@@ -45,9 +52,10 @@ pub spec fn could_hire(fleet: [Vehicle], tour: Tour, passengers: Int) -> Bool {
     and every vehicle in fleet { tour.vehicles.has(vehicle) }
 }
 
-// No other fleet costs less, and none that costs the same has fewer vehicles.
+// With no drive, there's no fleet. Otherwise it's made of the tour's vehicles and seats everyone,
+// no other such fleet costs less, and none that costs the same has fewer vehicles.
 pub spec fn is_cheapest_fleet(fleet: [Vehicle], tour: Tour, passengers: Int, guides: Int) -> Bool {
-  if not tour.days.any(day => day.has_drive) { return fleet.is_empty() }
+  if not tour.has_drive() { return fleet.is_empty() }
 
   could_hire(fleet, tour, passengers) and every other: List<Vehicle> {
     if could_hire(other, tour, passengers) {
@@ -67,11 +75,6 @@ pub spec fn no_vehicle_is_spare(fleet: [Vehicle], passengers: Int) -> Bool {
 // The same vehicles and drivers stay with the group for the whole tour. The largest come first.
 // The passengers include the guides.
 pub fn hire_fleet(tour: Tour, passengers: Size, guides: Size) -> List<Vehicle> {
-  claim if tour.days.any(day => day.has_drive) {
-    result.sum(vehicle => passenger_seats(vehicle)) >= passengers
-  }
-
-  claim every vehicle in result { tour.vehicles.has(vehicle) }
   claim is_cheapest_fleet(result, tour, passengers, guides)
 
   drives = tour.days.count(day => day.has_drive)

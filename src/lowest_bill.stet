@@ -1,11 +1,12 @@
-// The choice of vehicles, judged by the bill itself. If a cost that depends on the vehicles is ever
-// billed, but left out of the choice, these stop holding.
+// The choice of vehicles, judged by the bill itself. This is step 3 of the argument at the top of
+// fleet.stet. If a cost that depends on the vehicles is ever billed, but left out of the choice,
+// these stop holding.
 part of bill
 
 // No other plan for this tour and party has a lower bill, whichever of the vehicles it hires.
 pub proof fn no_other_plan_costs_less(tour: Tour, party: Party, other: Plan) {
   require is_plan_for(other, tour, party)
-  require if tour.days.any(day => day.has_drive) {
+  require if tour.has_drive() {
     could_hire(other.fleet, tour, party.guests + other.group.guides)
   }
 

@@ -45,6 +45,9 @@ pub data Tour {
   days: List<Day>,
 } where has_every_night(days) and has_transport(days, vehicles)
 
+// This is for claims. The code that they check works it out for itself.
+pub spec fn Tour.has_drive(self) -> Bool { @days.any(day => day.has_drive) }
+
 // Only the last day may end without a night's lodging.
 pub fn has_every_night(days: [Day]) -> Bool {
   every index in 0..days.size - 1 { days[index].lodging is not none }

@@ -28,7 +28,7 @@ pub fn parse(source: [u8]) -> Tour {
 fn TourFile.tour(self) -> Tour {
   // The vehicles and animals that are listed are never dropped altogether.
   claim if succeeds {
-    result.vehicles == @vehicles and (@vehicles.is_empty() or result.days.any(day => day.has_drive))
+    result.vehicles == @vehicles and (@vehicles.is_empty() or result.has_drive())
   }
 
   claim if succeeds {

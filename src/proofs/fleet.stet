@@ -1,4 +1,5 @@
-// Why the fleet that's hired is the cheapest.
+// Why the fleet that's hired is the cheapest. This is step 1 of the argument at the top of
+// src/fleet.stet.
 part of fleet
 
 // Mixes are ranked by this, given their hire and wages and their number of vehicles.

@@ -1,4 +1,5 @@
-// Why the cheapest fleet gives the lowest bill: the rest of the bill is the same for every fleet.
+// Why the rest of the bill, apart from `cents_at_stake`, is the same for every fleet. This is step
+// 2 of the argument at the top of src/fleet.stet.
 part of bill
 
 spec fn plan_cents(plan: Plan) -> Int {
