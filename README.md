@@ -1,10 +1,16 @@
 # Tour prices by group size
 
-Costs a tour by the rooms, vehicles, guides, pack animals and nightly fees that each party really needs. It finds the sizes that the company's per-head pricing quoted at a loss, and names the resource behind each jump in the cost per traveler. It also prints a price sheet for agents. The old quotes and the markup come from the older Python module, legacy/tour_pricing.py.
+This program is for a tour company that quotes one price per traveler, although a seventh guest may need a second vehicle. It works out what a party really costs, from the rooms, vehicles, guides, pack animals and nightly fees that it needs on each day. The company's older Python module, legacy/tour_pricing.py, supplies the old quotes and the markup.
+
+You describe a tour in a JSON file, and give that file to one of three commands:
+
+- `compare` finds the party sizes that were quoted at a loss, and names the resource behind each jump in the cost per traveler. This is the main job.
+- `itemize` lists one party's costs, day by day.
+- `sheet` prints a price sheet for agents.
 
 ## Running it
 
-Building needs Python 3.11 or later and a C compiler. Keep the folder tour-prices.foreign beside the program. It holds a copy of legacy/tour_pricing.py, so an edit to that module needs a new build.
+You need Stet, Python 3.11 or later and a C compiler. From the top of the project, build the program and compare parties of 5 to 8 guests on the example tour:
 
     stet build -o tmp/tour-prices
     tmp/tour-prices compare examples/druk-path.json --from 5 --to 8
@@ -26,21 +32,23 @@ That prints:
       vehicles per guest    137.50  ->    210.71  SUV 0 -> 1, driver 1 -> 2
       rooms per guest       205.67  ->    230.57  single room 0 -> 1, staff room 1 -> 2
 
-Quotes are per traveler. The old margin is what the whole group paid at the old quote, less its real cost. The old quotes had no single supplement, so none is counted. Without `--from` and `--to`, sizes 1 to 16 are compared. In `compare` and `itemize`, a party can have at most 1,000 guests.
+Here the old quote lost 17.00 on a party of seven, and the jump is mostly the second vehicle and its driver. Quotes are per traveler. The old margin is what the whole group paid at the old quote, less its real cost. The old quotes had no single supplement, so none is counted.
 
-To see one party's costs day by day:
+Without `--from` and `--to`, sizes 1 to 16 are compared. Adding `--separate 2` says that guests 1 and 2 asked for separate rooms.
+
+Keep the folder tour-prices.foreign beside the program. It holds a copy of legacy/tour_pricing.py, so **an edit to that module needs a new build.**
+
+## One party's costs
+
+This lists what seven guests cost on each day, if two of them asked for separate rooms:
 
     tmp/tour-prices itemize examples/druk-path.json --guests 7 --separate 2 --places
 
-Nothing is listed with a quantity of 0, but an item with a rate of 0 is, and so are all five subtotals. `--places` adds who sits and sleeps where. In `compare` and `itemize`, `--separate 2` says that guests 1 and 2 asked for separate rooms.
-
-One mix of vehicles serves the whole tour. It's the one that makes the whole bill lowest, counting hire, drivers' wages, staff rooms and the fees per person that drivers pay. A tie goes to fewer vehicles, and then to the kinds listed first. If a small vehicle costs less per seat than a large one, the choice takes time that grows with the square of the party's size. With seven such kinds, `compare --to 1000` takes about 25 seconds, where the example takes under one.
-
-Drivers stay for the whole tour, including a trek. They're paid, lodged and charged fees per person throughout, and the animals carry nothing for them. A company that sends its drivers home will pay less than is shown.
-
-The exit code is 0 even if losses are found, 1 if the tour can't be costed, 2 for a wrong option, an unreadable file or a missing tour-prices.foreign, and 3 if output was lost. An option that's given twice is a wrong option, even with the same value. A closed pipe, as after `| head`, gives 141.
+`--places` adds who sits and sleeps where. Nothing is listed with a quantity of 0, but an item with a rate of 0 is, and so are all five subtotals.
 
 ## The price sheet
+
+This groups the party sizes into bands, and gives each band one price per guest:
 
     tmp/tour-prices sheet examples/druk-path.json
 
@@ -62,14 +70,14 @@ A band's price is the lowest whole amount at which every party from its first si
 
 | Option | What it does |
 |-|-|
-| `--from N`, `--to N` | The sizes, which are 1 to 16 by default, and at most 100. |
+| `--from N`, `--to N` | Set the smallest and largest sizes, which are 1 to 16 by default, and at most 100. |
 | `--bands N` | Allows at most N bands, or 4 by default, and chooses those that take the least money from one party of each size with no separate rooms. A tie goes to fewer bands, and then to those that end soonest. |
 | `--breaks 4,7,10` | Instead of that, starts one band at `--from` and one at each listed size. Each has to be above the one before, above `--from` and at most `--to`. |
 | `--free-from N` | In a party of N guests or more, one guest, the leader, doesn't pay the band's price. N is at least 2 and at most `--to`, and needn't be a band's first size. |
 
-Every party is costed in full, so the time grows with the cube of `--to`. The example takes about 0.6 seconds up to 100 guests, and a tour with seven kinds of vehicle may take 3.
-
 ### A free place for the leader
+
+This lets the leader of ten or more guests travel free:
 
     tmp/tour-prices sheet examples/druk-path.json --free-from 10
 
@@ -109,11 +117,36 @@ A tour is refused if it lists a vehicle but has no drive, or has `pack_animals` 
 
 A tour is also refused if it gives one name to two vehicles, two lodgings or two fees of the same night. In that check, and the one for "driver", capitals don't count, and nor does white space anywhere in a name, or the invisible characters U+200B, U+200C, U+200D, U+2060 and U+FEFF. So "camp site" repeats "Campsite". **Other look-alikes count as different names,** such as one with a hyphen, a soft hyphen, a Cyrillic "а" or a Turkish "ı" in it, so a fee that's repeated that way is charged twice. Names are printed as typed, and a `night` has to match its lodging exactly.
 
+## How vehicles and drivers are costed
+
+One mix of vehicles serves the whole tour. It's the one that makes the whole bill lowest, counting hire, drivers' wages, staff rooms and the fees per person that drivers pay. A tie goes to fewer vehicles, and then to the kinds listed first.
+
+Drivers stay for the whole tour, including a trek. They're paid, lodged and charged fees per person throughout, but the animals carry only for guests and guides. **A company that sends its drivers home will pay less than is shown.**
+
+## Limits and running time
+
+A party can have at most 1,000 guests in `compare` and `itemize`, and at most 100 in `sheet`.
+
+On the example tour, `compare --to 1000` takes under a second. If a small vehicle costs less per seat than a large one, choosing the vehicles takes time that grows with the square of the party's size. With seven such kinds, that command takes about 25 seconds.
+
+A sheet costs every party in full, so its time grows with the cube of `--to`. The example takes about 0.6 seconds up to 100 guests, and a tour with seven kinds of vehicle may take 3.
+
+## Exit codes
+
+| Code | What it means |
+|-|-|
+| 0 | The report was printed, whether or not it found losses. |
+| 1 | The tour can't be costed. |
+| 2 | An option is wrong, the file can't be read, or tour-prices.foreign is missing. An option that's given twice is wrong, even with the same value. |
+| 3 | Some of the output was lost. |
+| 101 | The program crashed, as it does if its Python process is killed. |
+| 141 | The pipe was closed, as after `\| head`. |
+
 ## What's proved
 
-Apart from the first two rules below, the proofs start from a tour that has been read and a party, and stop at the numbers that are handed to the reports. They hold whenever a party is costed, and don't show that it always can be.
+Stet's prover checks the rules in this section for every input. The rules about costs and prices start from a tour that has been read, and stop at the numbers that are handed to the reports. They hold whenever a party is costed, and don't show that it always can be.
 
-Quotes, marked-up costs and the supplement come from the older Python module. It's proved that the right numbers are sent to Python and that its answers are used. All that happens in Python, including the markup, is only tested.
+Quotes, marked-up costs and the supplement come from the older Python module. It's proved that the right numbers are sent to Python and that its answers are used, but nothing is proved about what Python does with them.
 
 **What's accepted**
 
@@ -156,8 +189,28 @@ These hold whenever a sheet is made, with or without `--free-from`.
 - The supplement is the module's price for two travelers who share the extra cost of two singles over one twin, for all the nights. A negative total is given to the module as 0.
 - A band's lowest margin is the lowest among its own parties, with ties to the smaller party and then to fewer separate rooms.
 
-**Checked on every call:** no new quote, and no party on a sheet, brings in less than the group's cost. If the module's markup ever comes out below that cost, the command stops with an error.
+## What's checked on every call
 
-**Only tested:** the Python module and src/old_pricing.py, the rest of reading the tour file, reading the options, that each size asked for is costed and compared with the next, that a valid tour or size isn't refused, the order of equal rises, which mix is hired when both cost and number of vehicles tie, which bands are chosen when both money and number of bands tie, and printing.
+No new quote, and no party on a sheet, brings in less than the group's cost. If the module's markup ever comes out below that cost, the command stops with an error.
 
-src/model.tests compares the costing with a plain model, on generated tours of 1 to 9 days and up to 4 kinds of vehicle, with or without a last night. The model costs the whole tour with every mix, and one test draws prices that make many of them tie. src/report_model.tests runs all three commands on such tours, and compares every word that they print with the model's. For a sheet, the model tries every way to split up to 9 sizes into bands, with and without a free leader.
+## What's only tested
+
+- All that happens in Python is only tested. That's the older module, including its markup, and src/old_pricing.py.
+- So is reading the options and the tour file, beyond the two rules under "What's accepted". That includes refusing repeated or reserved names, and not refusing a valid tour or size.
+- So is printing the reports, and that each size asked for is costed and compared with the next.
+- So are three ties: the order of equal rises, which mix is hired when both cost and number of vehicles tie, and which bands are chosen when both money and number of bands tie.
+
+Besides checking examples, the tests compare the program with a slow, plain model. They generate tours of 1 to 9 days and up to 4 kinds of vehicle, with or without a last night, run all three commands on them, and compare every word that's printed. The model costs the whole tour with every mix of vehicles, and one test draws prices that make many of them tie. For a sheet, it tries every way to split up to 9 sizes into bands, with and without a free leader.
+
+## Working on it
+
+Start at src/main.stet, which shows what each command does. NOTES.md has the rules that must always hold. To check a change, run:
+
+    stet prove --thorough
+    stet test --thorough --scripts
+
+A rule is tested beside the module that keeps it, so src/fleet.tests has the choice of vehicles, src/names.tests has the refused names, and src/options.tests has the wrong options. What a command prints is tested beside its report, as in src/sheet_report.tests. The scripts in test/ try the older module, and the built program at its limits.
+
+The tests share three helpers. src/running.tests runs main on a tour file, src/tour_json.tests writes such a file, and src/samples.tests has ready-made tours.
+
+The slow model is in src/model/, and starts at sketch.tests. The argument that the cheapest vehicles are hired starts at the top of src/fleet.stet. The model and the spec functions check the code, so keep them apart from it, however alike they look.
